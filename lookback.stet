@@ -1,0 +1,3 @@
+// Pairs each item with its counterpart from an earlier period.
+
+pub module
