@@ -6,6 +6,25 @@
 
 pub module
 
+// What to do where the match isn't one to one. There are no defaults, since each is a decision
+// about what the figures mean.
+pub data Policy {
+  no_period: NoPeriod,
+  several_periods: SeveralPeriods,
+  several_items: SeveralItems,
+}
+
+// What to do when the calendar gives no earlier period, as for a week 53.
+pub type NoPeriod = report | refuse
+
+// What to do when the calendar gives several earlier periods, such as weeks 52 and 53. The choice
+// is made on the calendar alone, so if a chosen period has no items, the counterpart is missing.
+pub type SeveralPeriods = report | refuse | earliest | latest | together
+
+// What to do when a series has several items in one period. That's normal for a list of sales, but
+// in a list of monthly totals it would count a month twice.
+pub type SeveralItems = refuse | together
+
 // The items that one series has in one period, and what they're compared with.
 pub data Pair<Item, Series, Period> {
   series: Series,
@@ -14,7 +33,13 @@ pub data Pair<Item, Series, Period> {
   counterpart: Counterpart<Item, Period>,
 }
 
-pub type Counterpart<Item, Period> = found(Part<Item, Period>) | missing(Gap<Period>)
+pub type Counterpart<Item, Period> =
+  // One part for each earlier period, oldest first. Only the policy `:together` gives more than
+  // one.
+  | found(List<Part<Item, Period>>)
+  | missing(Gap<Period>)
+  // The calendar gave these periods, and the policy is to report that.
+  | ambiguous(List<Period>)
 
 // The items that the same series has in one earlier period. There's at least one.
 pub data Part<Item, Period> { period: Period, items: List<Item> }
@@ -26,27 +51,93 @@ pub type Gap<Period> =
   // The series has no item in this period.
   | no_items(Period)
 
+// Why a whole comparison was refused.
+pub type Refusal<Series, Period> =
+  // The policy refuses these three.
+  | no_period(Period)
+  | several_periods(Period)
+  | several_items(Series, Period)
+  // Stepping back from this period gave the period itself or a later one.
+  | not_earlier(Period)
+
+pub Refusal<Series: Shown, Period: Shown> is Shown {
+  fn text(self) -> Text {
+    match self {
+      :no_period(period) => "no earlier period corresponds to {period}"
+      :several_periods(period) => "several earlier periods correspond to {period}"
+      :several_items(series, period) => "{series} has several items in {period}"
+      :not_earlier(period) => "stepping back from {period} gave a period that isn't earlier"
+    }
+  }
+}
+
+// Returns the items of all the earlier periods, or none unless the counterpart was found.
+pub fn Counterpart.items<Item: Copy, Period>(self) -> List<Item>? {
+  :found(parts) = self else return none
+  parts.flat_map(part => part.items)
+}
+
 // Returns a pair for each series and period that has items, sorted by series and then by period.
-// `key_of` gives an item's series and period. `step_back` gives the earlier period that corresponds
-// to a period, if there is one.
+// `key_of` gives an item's series and period. `step_back` gives the earlier periods that correspond
+// to a period, in any order: usually one, but on an uneven calendar none or several.
 pub fn compare<Item: Copy, Series: Key + Ordered + Copy + Owned, Period: Key + Ordered + Copy + Owned>(
   items: [Item],
   key_of: fn(Item) -> (Series, Period),
-  step_back: fn(Period) -> Period?,
-) -> List<Pair<Item, Series, Period>> {
+  step_back: fn(Period) -> List<Period>,
+  policy: Policy,
+) -> List<Pair<Item, Series, Period>> fails Refusal<Series, Period> {
   groups = items.group_by(key_of)
+
+  // Going through the keys in order also keeps a refusal from depending on the input's order.
   groups.keys().sorted().map(((series, period)) => {
-    counterpart = look_up(groups, series, step_back(period))
-    Pair { series, period, items: groups[(series, period)], counterpart }
+    group = groups[(series, period)]
+    if group.size > 1 and policy.several_items == :refuse {
+      fail Refusal<Series, Period>.several_items(series, period)
+    }
+
+    counterpart = find_counterpart(groups, series, period, step_back(period), policy)
+    Pair { series, period, items: group, counterpart }
   })
 }
 
+// Applies the policy to the periods that the calendar gave for `period`.
+fn find_counterpart<Item: Copy, Series: Key + Copy + Owned, Period: Key + Ordered + Copy + Owned>(
+  groups: Map<(Series, Period), List<Item>>,
+  series: Series,
+  period: Period,
+  candidates: [Period],
+  policy: Policy,
+) -> Counterpart<Item, Period> fails Refusal<Series, Period> {
+  // A period that's compared with itself would show no change, and look like a real answer.
+  if candidates.any(candidate => candidate >= period) { fail :not_earlier(period) }
+
+  var earlier = candidates.sorted()
+  earlier.dedup()
+  match earlier.size {
+    0 => match policy.no_period {
+      :report => :missing(:no_period)
+      :refuse => fail :no_period(period)
+    }
+    1 => look_up(groups, series, earlier)
+    else => match policy.several_periods {
+      :report => :ambiguous(earlier)
+      :refuse => fail :several_periods(period)
+      :earliest => look_up(groups, series, earlier[..1])
+      :latest => look_up(groups, series, earlier[earlier.size - 1..])
+      :together => look_up(groups, series, earlier)
+    }
+  }
+}
+
+// Every period has to have items, since leaving one out would count it as zero.
 fn look_up<Item: Copy, Series: Key + Copy, Period: Key + Copy>(
   groups: Map<(Series, Period), List<Item>>,
   series: Series,
-  earlier: Period?,
+  periods: [Period],
 ) -> Counterpart<Item, Period> {
-  period = earlier else return :missing(:no_period)
-  items = groups.get((series, period)) else return :missing(:no_items(period))
-  :found(Part { period, items })
+  if periods.first_where(period => not groups.has((series, period))) is some(absent) {
+    return :missing(:no_items(absent))
+  }
+
+  :found(periods.map(period => Part { period, items: groups[(series, period)] }))
 }
