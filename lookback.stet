@@ -6,6 +6,8 @@
 
 pub module
 
+part to_date
+
 // What to do where the match isn't one to one. There are no defaults, since each is a decision
 // about what the figures mean.
 pub data Policy {
@@ -31,6 +33,8 @@ pub data Pair<Item, Series, Period> {
   period: Period,
   items: List<Item>,
   counterpart: Counterpart<Item, Period>,
+  // How much of the period has elapsed, or none if it's finished.
+  cutoff: Int? = none,
 }
 
 pub type Counterpart<Item, Period> =
@@ -42,7 +46,12 @@ pub type Counterpart<Item, Period> =
   | ambiguous(List<Period>)
 
 // The items that the same series has in one earlier period. There's at least one.
-pub data Part<Item, Period> { period: Period, items: List<Item> }
+pub data Part<Item, Period> {
+  period: Period,
+  items: List<Item>,
+  // How far into the period the items were taken, or none for a comparison of finished periods.
+  cutoff: Int? = none,
+}
 
 // Why a counterpart is missing.
 pub type Gap<Period> =
@@ -50,6 +59,8 @@ pub type Gap<Period> =
   | no_period
   // The series has no item in this period.
   | no_items(Period)
+  // It has items in this period, but all of them lie beyond the matching cutoff.
+  | nothing_by_cutoff(Period)
 
 // Why a whole comparison was refused.
 pub type Refusal<Series, Period> =
@@ -59,6 +70,10 @@ pub type Refusal<Series, Period> =
   | several_items(Series, Period)
   // Stepping back from this period gave the period itself or a later one.
   | not_earlier(Period)
+  // The cutoff's elapsed time is negative, or more than its period's length.
+  | cutoff_outside(Period)
+  // The same is true of an item's.
+  | item_outside(Series, Period)
 
 pub Refusal<Series: Shown, Period: Shown> is Shown {
   fn text(self) -> Text {
@@ -67,6 +82,8 @@ pub Refusal<Series: Shown, Period: Shown> is Shown {
       :several_periods(period) => "several earlier periods correspond to {period}"
       :several_items(series, period) => "{series} has several items in {period}"
       :not_earlier(period) => "stepping back from {period} gave a period that isn't earlier"
+      :cutoff_outside(period) => "the cutoff's elapsed time is outside {period}"
+      :item_outside(series, period) => "{series} has an item whose elapsed time is outside {period}"
     }
   }
 }
