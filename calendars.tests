@@ -1,0 +1,53 @@
+fn date(text: Str) -> Date { Date.parse(text) else panic("that's a date") }
+
+fn month(year: time.Year, number: time.Month) -> YearMonth { YearMonth { year, month: number } }
+
+fn week(year: WeekYear, number: Int) -> Week { Week { year, number } }
+
+test "months step across the start of a year, but not of the calendar" {
+  expect previous_month(month(2025, 1)) == [month(2024, 12)]
+  expect same_month_last_year(month(2025, 3)) == [month(2024, 3)]
+  expect previous_month(month(0, 1)) == [] and same_month_last_year(month(0, 12)) == []
+  expect days_in_month(month(2024, 2)) == 29 and days_in_month(month(2100, 2)) == 28
+}
+
+test "a leap day has no counterpart, and shifts no other day" {
+  expect same_date_last_year(date("2024-02-29")) == []
+  expect same_date_last_year(date("2024-03-01")) == [date("2023-03-01")]
+  expect same_date_last_year(date("2025-02-28")) == [date("2024-02-28")]
+}
+
+test "the three steps for weeks differ around an extra week" {
+  expect same_week_last_year(week(2026, 53)) == []
+  expect same_week_last_year(week(2027, 52)) == [week(2026, 52)]
+  expect same_week_with_extra(week(2026, 53)) == []
+  expect same_week_with_extra(week(2026, 52)) == [week(2025, 52)]
+  expect same_week_with_extra(week(2027, 51)) == [week(2026, 51)]
+  expect same_week_with_extra(week(2027, 52)) == [week(2026, 52), week(2026, 53)]
+  expect fifty_two_weeks_earlier(week(2026, 53)) == [week(2026, 1)]
+  expect fifty_two_weeks_earlier(week(2027, 1)) == [week(2026, 2)]
+}
+
+test "a week is checked, ordered and printed" {
+  expect Week.of(2025, 53) is none and Week.of(2025, 0) is none
+  expect Week.of(each(Int.min_value(), 10_000), 1) is none
+  expect week(2026, 53) < week(2027, 1)
+  expect "{Week.containing(date("2027-01-01"))} {week(2027, 1)}" == "2026-W53 2027-W01"
+  expect Week.containing(date("0000-01-01")) == week(-1, 52)
+  expect Week.containing(date("9999-12-31")) == week(9999, 52)
+  expect same_week_last_year(week(-1, 52)) == []
+}
+
+test "every year has as many weeks as its dates say" {
+  for year in 0..=9999 {
+    expect weeks_in(year) == Date { year, month: 12, day: 28 }.iso_week().1
+  }
+}
+
+// The calendar repeats every 400 years.
+test "52 weeks earlier is 364 days earlier" {
+  for day in date("2000-01-01").day_number()..date("2400-01-08").day_number() by 7 {
+    earlier = Week.containing(Date.from_day_number(day - 364))
+    expect fifty_two_weeks_earlier(Week.containing(Date.from_day_number(day))) == [earlier]
+  }
+}
