@@ -62,20 +62,21 @@ pub type Gap<Period> =
   // It has items in this period, but all of them lie beyond the matching cutoff.
   | nothing_by_cutoff(Period)
 
-// Why a whole comparison was refused.
-pub type Refusal<Series, Period> =
+// Why a whole comparison was refused. It holds the series and the period as text, since a generic
+// failure would keep one function from comparing both by month and by week.
+pub type Refusal =
   // The policy refuses these three.
-  | no_period(Period)
-  | several_periods(Period)
-  | several_items(Series, Period)
+  | no_period(Text)
+  | several_periods(Text)
+  | several_items(Text, Text)
   // Stepping back from this period gave the period itself or a later one.
-  | not_earlier(Period)
+  | not_earlier(Text)
   // The cutoff's elapsed time is negative, or more than its period's length.
-  | cutoff_outside(Period)
+  | cutoff_outside(Text)
   // The same is true of an item's.
-  | item_outside(Series, Period)
+  | item_outside(Text, Text)
 
-pub Refusal<Series: Shown, Period: Shown> is Shown {
+pub Refusal is Shown {
   fn text(self) -> Text {
     match self {
       :no_period(period) => "no earlier period corresponds to {period}"
@@ -97,19 +98,19 @@ pub fn Counterpart.items<Item: Copy, Period>(self) -> List<Item>? {
 // Returns a pair for each series and period that has items, sorted by series and then by period.
 // `key_of` gives an item's series and period. `step_back` gives the earlier periods that correspond
 // to a period, in any order: usually one, but on an uneven calendar none or several.
-pub fn compare<Item: Copy, Series: Key + Ordered + Copy + Owned, Period: Key + Ordered + Copy + Owned>(
+pub fn compare<Item: Copy, Series: Key + Ordered + Shown + Copy + Owned, Period: Key + Ordered + Shown + Copy + Owned>(
   items: [Item],
   key_of: fn(Item) -> (Series, Period),
   step_back: fn(Period) -> List<Period>,
   policy: Policy,
-) -> List<Pair<Item, Series, Period>> fails Refusal<Series, Period> {
+) -> List<Pair<Item, Series, Period>> fails Refusal {
   groups = items.group_by(key_of)
 
   // Going through the keys in order also keeps a refusal from depending on the input's order.
   groups.keys().sorted().map(((series, period)) => {
     group = groups[(series, period)]
     if group.size > 1 and policy.several_items == :refuse {
-      fail Refusal<Series, Period>.several_items(series, period)
+      fail Refusal.several_items("{series}", "{period}")
     }
 
     counterpart = find_counterpart(groups, series, period, step_back(period), policy)
@@ -118,27 +119,27 @@ pub fn compare<Item: Copy, Series: Key + Ordered + Copy + Owned, Period: Key + O
 }
 
 // Applies the policy to the periods that the calendar gave for `period`.
-fn find_counterpart<Item: Copy, Series: Key + Copy + Owned, Period: Key + Ordered + Copy + Owned>(
+fn find_counterpart<Item: Copy, Series: Key + Copy + Owned, Period: Key + Ordered + Shown + Copy + Owned>(
   groups: Map<(Series, Period), List<Item>>,
   series: Series,
   period: Period,
   candidates: [Period],
   policy: Policy,
-) -> Counterpart<Item, Period> fails Refusal<Series, Period> {
+) -> Counterpart<Item, Period> fails Refusal {
   // A period that's compared with itself would show no change, and look like a real answer.
-  if candidates.any(candidate => candidate >= period) { fail :not_earlier(period) }
+  if candidates.any(candidate => candidate >= period) { fail :not_earlier("{period}") }
 
   var earlier = candidates.sorted()
   earlier.dedup()
   match earlier.size {
     0 => match policy.no_period {
       :report => :missing(:no_period)
-      :refuse => fail :no_period(period)
+      :refuse => fail :no_period("{period}")
     }
     1 => look_up(groups, series, earlier)
     else => match policy.several_periods {
       :report => :ambiguous(earlier)
-      :refuse => fail :several_periods(period)
+      :refuse => fail :several_periods("{period}")
       :earliest => look_up(groups, series, earlier[..1])
       :latest => look_up(groups, series, earlier[earlier.size - 1..])
       :together => look_up(groups, series, earlier)

@@ -68,7 +68,7 @@ test "an extra week is reported or refused, and isn't given a neighbor" {
   figures = [figure("north", 1952, 1), figure("north", 2001, 2), figure("north", 2053, 3)]
   expect last_counterpart(figures, reporting) == :missing(:no_period)
   expect last_counterpart(figures, Policy { ..reporting, no_period: :refuse }) fails :no_period(
-    2053
+    "2053"
   )
 }
 
@@ -77,7 +77,7 @@ test "the policy decides among several earlier weeks" {
   week_53 = figure("north", 2053, 2)
   figures = [week_52, week_53, figure("north", 2152, 3)]
   expect last_counterpart(figures, choosing(:report)) == :ambiguous([2052, 2053])
-  expect last_counterpart(figures, choosing(:refuse)) fails :several_periods(2152)
+  expect last_counterpart(figures, choosing(:refuse)) fails :several_periods("2152")
   expect last_counterpart(figures, choosing(:earliest)) == found([week_52])
   expect last_counterpart(figures, choosing(:latest)) == found([week_53])
   expect last_counterpart(figures, choosing(:together)) == found([week_52, week_53])
@@ -106,7 +106,7 @@ test "a period that the calendar names twice counts once" {
 test "repeated rows are refused or kept together" {
   repeated = [figure("north", 2401, 1), figure("north", 2401, 1)].list()
   figures = repeated + [figure("north", 2501, 3)]
-  expect last_counterpart(figures, reporting) fails :several_items("north", 2401)
+  expect last_counterpart(figures, reporting) fails :several_items("north", "2401")
   expect last_counterpart(figures, Policy { ..reporting, several_items: :together }).items()
     == repeated
 }
@@ -118,7 +118,7 @@ test "a step that doesn't go back is refused" {
     store_and_period,
     n => [n - 1, n + step],
     reporting,
-  ) fails :not_earlier(2501)
+  ) fails :not_earlier("2501")
 }
 
-expect "{Refusal<Text, Int>.several_items("north", 2401)}" == "north has several items in 2401"
+expect "{Refusal.several_items("north", "2401")}" == "north has several items in 2401"

@@ -21,7 +21,7 @@ pub type Portion =
 // `length_of` gives a period's length. `elapsed_at` gives how much of its period has elapsed when
 // an item is complete: 10 days for the sales of March 10, and 31 for the total of March. So an item
 // that straddles a cutoff is left out, and never split by a guess.
-pub fn compare_to_date<Item: Copy, Series: Key + Ordered + Copy + Owned, Period: Key + Ordered + Copy + Owned>(
+pub fn compare_to_date<Item: Copy, Series: Key + Ordered + Shown + Copy + Owned, Period: Key + Ordered + Shown + Copy + Owned>(
   items: [Item],
   key_of: fn(Item) -> (Series, Period),
   step_back: fn(Period) -> List<Period>,
@@ -29,9 +29,9 @@ pub fn compare_to_date<Item: Copy, Series: Key + Ordered + Copy + Owned, Period:
   cutoff: Cutoff<Period>,
   elapsed_at: fn(Item) -> Int,
   length_of: fn(Period) -> Size,
-) -> List<Pair<Item, Series, Period>> fails Refusal<Series, Period> {
+) -> List<Pair<Item, Series, Period>> fails Refusal {
   length = length_of(cutoff.period)
-  if not (0 <= cutoff.elapsed <= length) { fail :cutoff_outside(cutoff.period) }
+  if not (0 <= cutoff.elapsed <= length) { fail :cutoff_outside("{cutoff.period}") }
 
   // Such an item was measured from the wrong start or in the wrong unit. Carrying on would quietly
   // put it on the wrong side of a cutoff.
@@ -40,7 +40,9 @@ pub fn compare_to_date<Item: Copy, Series: Key + Ordered + Copy + Owned, Period:
     period <= cutoff.period and not (0 <= elapsed_at(item) <= length_of(period))
   })
 
-  if strays.map(key_of).min() is some((series, period)) { fail :item_outside(series, period) }
+  if strays.map(key_of).min() is some((series, period)) {
+    fail :item_outside("{series}", "{period}")
+  }
 
   so_far = items.filter(item => cutoff.covers(key_of(item).1, elapsed_at(item)))
   var pairs = compare(so_far, key_of, step_back, policy)

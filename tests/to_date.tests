@@ -11,10 +11,10 @@ fn month_length(month: Int) -> Size { [31, 28, 31, 30][month - 1] }
 
 const policy = Policy { no_period: :report, several_periods: :together, several_items: :together }
 
-fn month_on_month(sales: [Sale], cutoff: Cutoff<Int>) -> List<Pair<Sale, (), Int>> {
+fn month_on_month(sales: [Sale], cutoff: Cutoff<Int>) -> List<Pair<Sale, Int, Int>> {
   lookback.compare_to_date(
     sales,
-    sale => ((), sale.month),
+    sale => (0, sale.month),
     month => [month - 1],
     policy,
     cutoff,
@@ -73,7 +73,7 @@ test "a month's total isn't compared with a part of a month" {
 fn against_two_months(sales: [Sale]) -> Counterpart<Sale, Int> {
   pairs = lookback.compare_to_date(
     sales,
-    sale => ((), sale.month),
+    sale => (0, sale.month),
     month => if month == 4 { [1, 2] } else { [] },
     policy,
     at(4, 15, :same_share),
@@ -92,16 +92,16 @@ test "each of several earlier periods has its own cutoff" {
 }
 
 test "a cutoff or an item outside its period is refused" {
-  expect month_on_month([], at(2, each(-1, 29))) fails :cutoff_outside(2)
-  expect month_on_month([sale(2, each(-1, 29))], at(each(2, 3), 10)) fails :item_outside((), 2)
-  expect month_on_month([sale(2, 40), sale(1, 40)], at(2, 10)) fails :item_outside((), 1)
+  expect month_on_month([], at(2, each(-1, 29))) fails :cutoff_outside("2")
+  expect month_on_month([sale(2, each(-1, 29))], at(each(2, 3), 10)) fails :item_outside("0", "2")
+  expect month_on_month([sale(2, 40), sale(1, 40)], at(2, 10)) fails :item_outside("0", "1")
 }
 
 test "a share of a year in nanoseconds is exact" {
   day = 86_400_000_000_000
   pairs = lookback.compare_to_date(
     [(2024, 183 * day), (2023, 365 * day / 2), (2023, 365 * day / 2 + 1)],
-    item => ((), item.0),
+    item => (0, item.0),
     year => [year - 1],
     policy,
     at(2024, 183 * day, :same_share),
