@@ -6,7 +6,7 @@
 
 pub module
 
-part to_date
+part rules, to_date
 
 // What to do where the match isn't one to one. There are no defaults, since each is a decision
 // about what the figures mean.
@@ -104,10 +104,51 @@ pub fn compare<Item: Copy, Series: Key + Ordered + Shown + Copy + Owned, Period:
   step_back: fn(Period) -> List<Period>,
   policy: Policy,
 ) -> List<Pair<Item, Series, Period>> fails Refusal {
-  groups = items.group_by(key_of)
+  // Each item is in exactly one pair, with all the others of its series and period.
+  claim if succeeds { is_in_key_order(result) }
+  claim if succeeds {
+    every item in items {
+      any pair in result { key_of(item) == (pair.series, pair.period) }
+    }
+  }
+
+  claim if succeeds {
+    every pair in result {
+      pair.items.size > 0
+        and identical(pair.items, items_at(items, key_of, pair.series, pair.period))
+        and pair.cutoff is none
+    }
+  }
+
+  // Each pair has the counterpart that the calendar and the policy name, or says why it hasn't.
+  claim if succeeds {
+    every pair in result {
+      follows_policy(pair.counterpart, step_back(pair.period), policy)
+        and is_whole(pair.counterpart, items, key_of, pair.series)
+    }
+  }
+
+  // It refuses only what the policy says to, and a step that doesn't go back.
+  claim fails == any item in items {
+    (series, period) = key_of(item)
+    is_step_refused(period, step_back(period), policy)
+      or (policy.several_items == :refuse and items_at(items, key_of, series, period).size > 1)
+  }
+
+  groups = group_items(items, key_of)
 
   // Going through the keys in order also keeps a refusal from depending on the input's order.
-  groups.keys().sorted().map(((series, period)) => {
+  keys = sorted_keys(groups)
+  prove every key in keys {
+    any item in items { key_of(item) == key }
+  }
+
+  prove every item in items { keys.has(key_of(item)) }
+  prove every key in keys {
+    identical(groups[key], items_at(items, key_of, key.0, key.1))
+  }
+
+  pairs = keys.map(((series, period)) => {
     group = groups[(series, period)]
     if group.size > 1 and policy.several_items == :refuse {
       fail Refusal.several_items("{series}", "{period}")
@@ -116,6 +157,42 @@ pub fn compare<Item: Copy, Series: Key + Ordered + Shown + Copy + Owned, Period:
     counterpart = find_counterpart(groups, series, period, step_back(period), policy)
     Pair { series, period, items: group, counterpart }
   })
+
+  prove every i in 0..keys.size {
+    (pairs[i].series, pairs[i].period) == keys[i] and identical(pairs[i].items, groups[keys[i]])
+  }
+
+  prove every pair in pairs { is_from_groups(pair.counterpart, groups, pair.series) }
+  prove every pair in pairs { is_whole(pair.counterpart, items, key_of, pair.series) } by {
+    groups_are_whole(pair.counterpart, groups, items, key_of, pair.series)
+  }
+
+  pairs
+}
+
+fn group_items<Item: Copy, Series: Key + Copy + Owned, Period: Key + Copy + Owned>(
+  items: [Item],
+  key_of: fn(Item) -> (Series, Period),
+) -> Map<(Series, Period), List<Item>> {
+  claim are_groups_of(result, items, key_of)
+
+  items.group_by(key_of)
+}
+
+fn sorted_keys<K: Key + Ordered + Copy, V>(map: Map<K, V>) -> List<K> {
+  claim every j in 0..result.size {
+    every i in 0..j { result[i] < result[j] }
+  }
+
+  claim every key in result { map.has(key) }
+  claim every key, _ in map { result.has(key) }
+
+  keys = map.keys().sorted()
+  prove every j in 0..keys.size {
+    every i in 0..j { keys[i] != keys[j] }
+  }
+
+  keys
 }
 
 // Applies the policy to the periods that the calendar gave for `period`.
@@ -126,6 +203,10 @@ fn find_counterpart<Item: Copy, Series: Key + Copy + Owned, Period: Key + Ordere
   candidates: [Period],
   policy: Policy,
 ) -> Counterpart<Item, Period> fails Refusal {
+  claim fails == is_step_refused(period, candidates, policy)
+  claim if succeeds { follows_policy(result, candidates, policy) }
+  claim if succeeds { is_from_groups(result, groups, series) }
+
   // A period that's compared with itself would show no change, and look like a real answer.
   if candidates.any(candidate => candidate >= period) { fail :not_earlier("{period}") }
 
@@ -153,6 +234,13 @@ fn look_up<Item: Copy, Series: Key + Copy, Period: Key + Copy>(
   series: Series,
   periods: [Period],
 ) -> Counterpart<Item, Period> {
+  claim is_from_groups(result, groups, series)
+  claim match result {
+    :found(parts) => parts.map(part => part.period) == periods
+    :missing(:no_items(period)) => periods.has(period)
+    else => false
+  }
+
   if periods.first_where(period => not groups.has((series, period))) is some(absent) {
     return :missing(:no_items(absent))
   }
