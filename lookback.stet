@@ -6,7 +6,7 @@
 
 pub module
 
-part rules, to_date
+part proofs/lemmas, rules, to_date
 
 // What to do where the match isn't one to one. There are no defaults, since each is a decision
 // about what the figures mean.
@@ -129,11 +129,7 @@ pub fn compare<Item: Copy, Series: Key + Ordered + Shown + Copy + Owned, Period:
   }
 
   // It refuses only what the policy says to, and a step that doesn't go back.
-  claim fails == any item in items {
-    (series, period) = key_of(item)
-    is_step_refused(period, step_back(period), policy)
-      or (policy.several_items == :refuse and items_at(items, key_of, series, period).size > 1)
-  }
+  claim fails == is_refused(items, key_of, step_back, policy)
 
   groups = group_items(items, key_of)
 

@@ -1,7 +1,7 @@
 // This file is only here for its proofs. A generic function is proved for the types and functions
 // that it's given, so here the calendar is a table, which can describe any calendar at all.
 
-import ./lookback { Pair, Policy }
+import ./lookback { Cutoff, Pair, Policy }
 
 pub data Row { series: Int, period: Int, elapsed: Int, value: Int }
 
@@ -13,4 +13,23 @@ pub fn Calendar.step_back(self, period: Int) -> List<Int> { @steps.get(period) e
 
 pub fn compare(rows: [Row], calendar: Calendar, policy: Policy) -> List<Pair<Row, Int, Int>> {
   lookback.compare(rows, key_of, period => calendar.step_back(period), policy)
+}
+
+pub fn Calendar.length_of(self, period: Int) -> Size { @lengths.get(period) else 0 }
+
+pub fn compare_to_date(
+  rows: [Row],
+  calendar: Calendar,
+  policy: Policy,
+  cutoff: Cutoff<Int>,
+) -> List<Pair<Row, Int, Int>> {
+  lookback.compare_to_date(
+    rows,
+    key_of,
+    period => calendar.step_back(period),
+    policy,
+    cutoff,
+    row => row.elapsed,
+    period => calendar.length_of(period),
+  )
 }

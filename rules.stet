@@ -36,6 +36,19 @@ pub spec fn is_step_refused<Period: Ordered>(
     or (policy.several_periods == :refuse and has_several(candidates))
 }
 
+pub spec fn is_refused<Item, Series: Equal, Period: Ordered>(
+  items: [Item],
+  key_of: fn(Item) -> (Series, Period),
+  step_back: fn(Period) -> List<Period>,
+  policy: Policy,
+) -> Bool {
+  any item in items {
+    (series, period) = key_of(item)
+    is_step_refused(period, step_back(period), policy)
+      or (policy.several_items == :refuse and items_at(items, key_of, series, period).size > 1)
+  }
+}
+
 // Whether the policy picks this period from those that the calendar gave.
 pub spec fn is_chosen<Period: Ordered>(
   period: Period,
@@ -103,43 +116,80 @@ pub spec fn is_whole<Item, Series: Equal, Period: Equal>(
   }
 }
 
-spec fn are_groups_of<Item, Series: Key, Period: Key>(
-  groups: Map<(Series, Period), List<Item>>,
-  items: [Item],
-  key_of: fn(Item) -> (Series, Period),
+pub spec fn is_reached<Period: Ordered>(
+  cutoff: Cutoff<Period>,
+  period: Period,
+  elapsed: Int,
 ) -> Bool {
-  (every item in items { groups.has(key_of(item)) }) and every key, group in groups {
-    group.size > 0 and identical(group, items_at(items, key_of, key.0, key.1))
+  (period, elapsed) <= (cutoff.period, cutoff.elapsed)
+}
+
+// The last point of an earlier period that's no further into it than the cutoff is into its own.
+pub spec fn matching_point<Period>(
+  cutoff: Cutoff<Period>,
+  earlier: Period,
+  length_of: fn(Period) -> Size,
+) -> Int {
+  match cutoff.portion {
+    :same_time => min(cutoff.elapsed, length_of(earlier))
+    :same_share => cutoff.elapsed * length_of(earlier) / max(length_of(cutoff.period), 1)
   }
 }
 
-spec fn is_from_groups<Item, Series: Key, Period: Key>(
+// Whether a counterpart has just what the series had by each matching cutoff, or is rightly
+// missing.
+pub spec fn is_cut<Item, Series: Equal, Period: Equal>(
   counterpart: Counterpart<Item, Period>,
-  groups: Map<(Series, Period), List<Item>>,
+  items: [Item],
+  key_of: fn(Item) -> (Series, Period),
   series: Series,
+  cutoff: Cutoff<Period>,
+  elapsed_at: fn(Item) -> Int,
+  length_of: fn(Period) -> Size,
 ) -> Bool {
   match counterpart {
     :found(parts) => every part in parts {
-      groups.get((series, part.period)) is some(group)
-        and identical(part.items, group)
-        and part.cutoff is none
+      limit = matching_point(cutoff, part.period, length_of)
+      part.cutoff is some(stated)
+        and stated == limit
+        and part.items.size > 0
+        and identical(
+          part.items,
+          items_at(items, key_of, series, part.period).filter(item => elapsed_at(item) <= limit),
+        )
     }
-    :missing(:no_items(period)) => not groups.has((series, period))
-    :missing(:nothing_by_cutoff(_)) => false
+    :missing(:no_items(period)) => items_at(items, key_of, series, period).size == 0
+    :missing(:nothing_by_cutoff(period)) => items_at(items, key_of, series, period).size > 0
+      and every item in items_at(items, key_of, series, period) {
+        elapsed_at(item) > matching_point(cutoff, period, length_of)
+      }
     :missing(:no_period) | :ambiguous(_) => true
   }
 }
 
-proof fn groups_are_whole<Item, Series: Key, Period: Key>(
-  counterpart: Counterpart<Item, Period>,
-  groups: Map<(Series, Period), List<Item>>,
+pub spec fn has_items_so_far<Item, Series: Equal, Period: Ordered>(
+  pair: Pair<Item, Series, Period>,
   items: [Item],
   key_of: fn(Item) -> (Series, Period),
-  series: Series,
-) {
-  require are_groups_of(groups, items, key_of)
+  cutoff: Cutoff<Period>,
+  elapsed_at: fn(Item) -> Int,
+) -> Bool {
+  in_period = items_at(items, key_of, pair.series, pair.period)
+  pair.items.size > 0
+    and identical(
+      pair.items,
+      in_period.filter(item => is_reached(cutoff, pair.period, elapsed_at(item))),
+    )
+}
 
-  claim if is_from_groups(counterpart, groups, series) {
-    is_whole(counterpart, items, key_of, series)
+pub spec fn has_stray_time<Item, Series, Period: Ordered>(
+  items: [Item],
+  key_of: fn(Item) -> (Series, Period),
+  cutoff: Cutoff<Period>,
+  elapsed_at: fn(Item) -> Int,
+  length_of: fn(Period) -> Size,
+) -> Bool {
+  not (0 <= cutoff.elapsed <= length_of(cutoff.period)) or any item in items {
+    key_of(item).1 <= cutoff.period and not (0 <= elapsed_at(item) <= length_of(key_of(item).1))
   }
 }

@@ -30,11 +30,103 @@ pub fn compare_to_date<Item: Copy, Series: Key + Ordered + Shown + Copy + Owned,
   elapsed_at: fn(Item) -> Int,
   length_of: fn(Period) -> Size,
 ) -> List<Pair<Item, Series, Period>> fails Refusal {
-  length = length_of(cutoff.period)
-  if not (0 <= cutoff.elapsed <= length) { fail :cutoff_outside("{cutoff.period}") }
+  // Each item up to the cutoff is in exactly one pair, and no later item is in any.
+  claim if succeeds { is_in_key_order(result) }
+  claim if succeeds {
+    every item in items {
+      if is_reached(cutoff, key_of(item).1, elapsed_at(item)) {
+        any pair in result { key_of(item) == (pair.series, pair.period) }
+      }
+    }
+  }
 
-  // Such an item was measured from the wrong start or in the wrong unit. Carrying on would quietly
-  // put it on the wrong side of a cutoff.
+  claim if succeeds {
+    every pair in result { has_items_so_far(pair, items, key_of, cutoff, elapsed_at) }
+  }
+
+  // The counterpart is the one that `compare` would give, and is cut if the period is unfinished.
+  claim if succeeds {
+    every pair in result {
+      follows_policy(pair.counterpart, step_back(pair.period), policy)
+    }
+  }
+
+  claim if succeeds {
+    every pair in result {
+      if pair.period == cutoff.period and cutoff.elapsed < length_of(cutoff.period) {
+        pair.cutoff == cutoff.elapsed
+          and is_cut(pair.counterpart, items, key_of, pair.series, cutoff, elapsed_at, length_of)
+      } else {
+        pair.cutoff is none and is_whole(pair.counterpart, items, key_of, pair.series)
+      }
+    }
+  }
+
+  // It refuses only a time outside its period, and what `compare` would of the items so far.
+  claim fails
+    == (has_stray_time(items, key_of, cutoff, elapsed_at, length_of)
+      or is_refused(
+        items.filter(item => is_reached(cutoff, key_of(item).1, elapsed_at(item))),
+        key_of,
+        step_back,
+        policy,
+      ))
+
+  check_times(items, key_of, cutoff, elapsed_at, length_of)
+  var pairs = compare_so_far(items, key_of, step_back, policy, cutoff, elapsed_at)
+  if cutoff.elapsed == length_of(cutoff.period) { return pairs }
+
+  spec whole = pairs
+  for at, edit pair in pairs {
+    invariant pairs.size == whole.size
+    invariant every i in at..pairs.size { identical(pairs[i], whole[i]) }
+    invariant every i in 0..at {
+      if whole[i].period == cutoff.period {
+        is_cut_from(pairs[i], whole[i], cutoff, elapsed_at, length_of)
+      } else {
+        identical(pairs[i], whole[i])
+      }
+    }
+
+    if pair.period == cutoff.period { pair.cut(cutoff, elapsed_at, length_of) }
+  }
+
+  prove every i in 0..pairs.size {
+    if whole[i].period == cutoff.period {
+      is_cut(pairs[i].counterpart, items, key_of, pairs[i].series, cutoff, elapsed_at, length_of)
+        and follows_policy(pairs[i].counterpart, step_back(pairs[i].period), policy)
+    }
+  } by {
+    cutting_keeps_the_items(pairs[i], whole[i], items, key_of, cutoff, elapsed_at, length_of)
+    cutting_keeps_the_periods(
+      pairs[i],
+      whole[i],
+      step_back(whole[i].period),
+      policy,
+      cutoff,
+      elapsed_at,
+      length_of,
+    )
+  }
+
+  pairs
+}
+
+// A time outside its period was measured from the wrong start or in the wrong unit. Carrying on
+// would quietly put items on the wrong side of a cutoff.
+fn check_times<Item: Copy, Series: Ordered + Shown + Copy + Owned, Period: Ordered + Shown + Copy + Owned>(
+  items: [Item],
+  key_of: fn(Item) -> (Series, Period),
+  cutoff: Cutoff<Period>,
+  elapsed_at: fn(Item) -> Int,
+  length_of: fn(Period) -> Size,
+) fails Refusal {
+  claim fails == has_stray_time(items, key_of, cutoff, elapsed_at, length_of)
+
+  if not (0 <= cutoff.elapsed <= length_of(cutoff.period)) {
+    fail :cutoff_outside("{cutoff.period}")
+  }
+
   strays = items.filter(item => {
     period = key_of(item).1
     period <= cutoff.period and not (0 <= elapsed_at(item) <= length_of(period))
@@ -43,17 +135,61 @@ pub fn compare_to_date<Item: Copy, Series: Key + Ordered + Shown + Copy + Owned,
   if strays.map(key_of).min() is some((series, period)) {
     fail :item_outside("{series}", "{period}")
   }
+}
+
+// Pairs the items up to the cutoff with whole counterparts.
+fn compare_so_far<Item: Copy, Series: Key + Ordered + Shown + Copy + Owned, Period: Key + Ordered + Shown + Copy + Owned>(
+  items: [Item],
+  key_of: fn(Item) -> (Series, Period),
+  step_back: fn(Period) -> List<Period>,
+  policy: Policy,
+  cutoff: Cutoff<Period>,
+  elapsed_at: fn(Item) -> Int,
+) -> List<Pair<Item, Series, Period>> fails Refusal {
+  claim fails == is_refused(
+    items.filter(item => is_reached(cutoff, key_of(item).1, elapsed_at(item))),
+    key_of,
+    step_back,
+    policy,
+  )
+  claim if succeeds { is_in_key_order(result) }
+  claim if succeeds {
+    every item in items {
+      if is_reached(cutoff, key_of(item).1, elapsed_at(item)) {
+        any pair in result { key_of(item) == (pair.series, pair.period) }
+      }
+    }
+  }
+
+  claim if succeeds {
+    every pair in result {
+      pair.cutoff is none
+        and has_items_so_far(pair, items, key_of, cutoff, elapsed_at)
+        and follows_policy(pair.counterpart, step_back(pair.period), policy)
+        and is_whole(pair.counterpart, items, key_of, pair.series)
+    }
+  }
 
   so_far = items.filter(item => cutoff.covers(key_of(item).1, elapsed_at(item)))
-  var pairs = compare(so_far, key_of, step_back, policy)
-  for edit pair in pairs {
-    if pair.period != cutoff.period or cutoff.elapsed == length { continue }
-    pair.cutoff = cutoff.elapsed
-    if pair.counterpart is :found(parts) {
-      pair.counterpart = cut(parts, elapsed_at, period => {
-        matching_cutoff(cutoff.portion, cutoff.elapsed, length, length_of(period))
-      })
-    }
+  prove identical(
+    so_far,
+    items.filter(item => is_reached(cutoff, key_of(item).1, elapsed_at(item))),
+  )
+  pairs = compare(so_far, key_of, step_back, policy)
+  prove every pair in pairs {
+    has_items_so_far(pair, items, key_of, cutoff, elapsed_at)
+      and is_whole(pair.counterpart, items, key_of, pair.series)
+  } by {
+    earlier_periods_are_whole(
+      pair,
+      so_far,
+      items,
+      key_of,
+      step_back(pair.period),
+      policy,
+      cutoff,
+      elapsed_at,
+    )
   }
 
   pairs
@@ -63,34 +199,42 @@ fn Cutoff.covers<Period: Ordered>(self, period: Period, elapsed: Int) -> Bool {
   period < @period or (period == @period and elapsed <= @elapsed)
 }
 
-// Returns the point in an earlier period that matches `elapsed` in an unfinished one.
-fn matching_cutoff(portion: Portion, elapsed: Int, length: Size, earlier_length: Size) -> Int {
-  require 0 <= elapsed < length
+// Returns the point in an earlier period that matches this one.
+fn Cutoff.matching(self, earlier: Period, length_of: fn(Period) -> Size) -> Int {
+  proved require 0 <= @elapsed < length_of(@period)
+  claim result == matching_point(self, earlier, length_of)
 
-  match portion {
-    :same_time => min(elapsed, earlier_length)
-    :same_share => earlier_length.mul_div(elapsed, length, :floor) else never
+  match @portion {
+    :same_time => min(@elapsed, length_of(earlier))
+    :same_share => length_of(earlier).mul_div(@elapsed, length_of(@period), :floor)
+      else panic("the cutoff is inside its period")
   }
 }
 
-// Leaves out of each part the items beyond its cutoff. A part with none left mustn't pass for zero.
-fn cut<Item: Copy, Period: Copy>(
-  parts: [Part<Item, Period>],
+// Leaves out the earlier items that are beyond the matching cutoff. A period with none left mustn't
+// pass for zero.
+fn Pair.cut<Item: Copy, Series, Period: Equal + Copy>(
+  edit self,
+  cutoff: Cutoff<Period>,
   elapsed_at: fn(Item) -> Int,
-  cutoff_in: fn(Period) -> Int,
-) -> Counterpart<Item, Period> {
+  length_of: fn(Period) -> Size,
+) {
+  proved require 0 <= cutoff.elapsed < length_of(cutoff.period)
+  claim is_cut_from(self, old self, cutoff, elapsed_at, length_of)
+
+  @cutoff = cutoff.elapsed
+  :found(parts) = @counterpart else return
   shortened = parts.map(part => {
-    cutoff = cutoff_in(part.period)
+    limit = cutoff.matching(part.period, length_of)
     Part {
       period: part.period,
-      items: part.items.filter(item => elapsed_at(item) <= cutoff),
-      cutoff,
+      items: part.items.filter(item => elapsed_at(item) <= limit),
+      cutoff: limit,
     }
   })
 
-  if shortened.first_where(part => part.items.is_empty()) is some(empty) {
-    return :missing(:nothing_by_cutoff(empty.period))
+  @counterpart = match shortened.first_where(part => part.items.is_empty()) {
+    some(empty) => :missing(:nothing_by_cutoff(empty.period))
+    none => :found(shortened)
   }
-
-  :found(shortened)
 }
