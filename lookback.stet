@@ -123,7 +123,8 @@ pub fn compare<Item: Copy, Series: Key + Ordered + Shown + Copy + Owned, Period:
   // Each pair has the counterpart that the calendar and the policy name, or says why it hasn't.
   claim if succeeds {
     every pair in result {
-      follows_policy(pair.counterpart, step_back(pair.period), policy)
+      step_back(pair.period).all(earlier => earlier < pair.period)
+        and follows_policy(pair.counterpart, step_back(pair.period), policy)
         and is_whole(pair.counterpart, items, key_of, pair.series)
     }
   }

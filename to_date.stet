@@ -165,6 +165,7 @@ fn compare_so_far<Item: Copy, Series: Key + Ordered + Shown + Copy + Owned, Peri
     every pair in result {
       pair.cutoff is none
         and has_items_so_far(pair, items, key_of, cutoff, elapsed_at)
+        and step_back(pair.period).all(earlier => earlier < pair.period)
         and follows_policy(pair.counterpart, step_back(pair.period), policy)
         and is_whole(pair.counterpart, items, key_of, pair.series)
     }
