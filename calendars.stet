@@ -19,9 +19,10 @@ pub fn same_date_last_year(date: Date) -> List<Date> {
 
 // The first two days of the year 0 are in the last week of the year before it.
 pub type WeekYear = Int where -1 <= it <= 9999
+pub type WeekNumber = Int where 1 <= it <= 53
 
 // A week of ISO 8601, which starts on a Monday. Most years have 52, and some have 53.
-pub data Week { year: WeekYear, number: Int } where 1 <= number <= weeks_in(year)
+pub type Week { pub readonly year: WeekYear, pub readonly number: WeekNumber }
 
 pub Week is Ordered
 
@@ -31,13 +32,30 @@ pub Week is Shown {
 
 // Returns none if there's no such week.
 pub fn Week.of(year: Int, number: Int) -> Week? {
+  claim if result is some(week) { week.number <= weeks_in(week.year) }
+
   week_year = try WeekYear.of(year)
   if 1 <= number <= weeks_in(week_year) { Week { year: week_year, number } } else { none }
 }
 
+// Unlike `Date.iso_week`, this is proved to give a valid Week, which a proof that uses it as a key
+// needs.
 pub fn Week.containing(date: Date) -> Week {
-  (year, number) = date.iso_week()
-  Week.of(year, number) else panic("every date is in a week")
+  claim never panics
+  claim result.number <= weeks_in(result.year)
+
+  day = date.day_of_year()
+  days_since_monday = (last_weekday(date.year - 1) + day - 1) % 7
+
+  // A week belongs to the year that its Thursday is in.
+  thursday = day - days_since_monday + 3
+  number = (thursday + 6) / 7
+  if number < 1 {
+    return Week { year: date.year - 1, number: weeks_in(date.year - 1) }
+  }
+
+  if number > weeks_in(date.year) { return Week { year: date.year + 1, number: 1 } }
+  Week { year: date.year, number }
 }
 
 // Week 53 has no counterpart, and is no week's counterpart.

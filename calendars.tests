@@ -2,7 +2,7 @@ fn date(text: Str) -> Date { Date.parse(text) else panic("that's a date") }
 
 fn month(year: time.Year, number: time.Month) -> YearMonth { YearMonth { year, month: number } }
 
-fn week(year: WeekYear, number: Int) -> Week { Week { year, number } }
+fn week(year: Int, number: Int) -> Week { Week.of(year, number) else panic("that is a week") }
 
 test "months step across the start of a year, but not of the calendar" {
   expect previous_month(month(2025, 1)) == [month(2024, 12)]
@@ -45,6 +45,13 @@ test "every year has as many weeks as its dates say" {
 }
 
 // The calendar repeats every 400 years.
+test "every date is in the week that the standard library says" {
+  for day in date("2000-01-01").through(date("2400-01-08")) {
+    containing = Week.containing(day)
+    expect (Int(containing.year), Int(containing.number)) == day.iso_week()
+  }
+}
+
 test "52 weeks earlier is 364 days earlier" {
   for day in date("2000-01-01").day_number()..date("2400-01-08").day_number() by 7 {
     earlier = Week.containing(Date.from_day_number(day - 364))

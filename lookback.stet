@@ -209,6 +209,7 @@ fn find_counterpart<Item: Copy, Series: Key + Copy + Owned, Period: Key + Ordere
 
   var earlier = candidates.sorted()
   earlier.dedup()
+  proof ends_are_chosen(earlier, candidates, policy)
   match earlier.size {
     0 => match policy.no_period {
       :report => :missing(:no_period)

@@ -43,6 +43,28 @@ proof fn groups_are_whole<Item, Series: Key, Period: Key>(
   }
 }
 
+// `earlier` is the candidates in order, without repeats.
+proof fn ends_are_chosen<Period: Ordered>(earlier: [Period], candidates: [Period], policy: Policy) {
+  require every period in earlier { candidates.has(period) }
+  require every period in candidates { earlier.has(period) }
+  require every j in 0..earlier.size {
+    every i in 0..j { earlier[i] < earlier[j] }
+  }
+
+  claim has_several(candidates) == (earlier.size > 1)
+  claim if earlier.size == 1 or policy.several_periods == :together {
+    are_all_chosen(earlier, candidates, policy)
+  }
+
+  claim if earlier.size > 1 and policy.several_periods == :earliest {
+    are_all_chosen(earlier[..1], candidates, policy)
+  }
+
+  claim if earlier.size > 1 and policy.several_periods == :latest {
+    are_all_chosen(earlier[earlier.size - 1..], candidates, policy)
+  }
+}
+
 // Leaving out what's beyond the cutoff takes nothing from a counterpart, since it's earlier.
 proof fn earlier_periods_are_whole<Item, Series: Equal, Period: Ordered>(
   pair: Pair<Item, Series, Period>,
