@@ -32,14 +32,15 @@ pub Week is Shown {
 
 // Returns none if there's no such week.
 pub fn Week.of(year: Int, number: Int) -> Week? {
-  claim if result is some(week) { week.number <= weeks_in(week.year) }
+  claim (result is not none) == (-1 <= year <= 9999 and 1 <= number <= weeks_in(year))
+  claim if result is some(week) { week.year == year and week.number == number }
 
   week_year = try WeekYear.of(year)
   if 1 <= number <= weeks_in(week_year) { Week { year: week_year, number } } else { none }
 }
 
-// Unlike `Date.iso_week`, this is proved to give a valid Week, which a proof that uses it as a key
-// needs.
+// This doesn't call `Date.iso_week`, which claims no range. A proof about items that are keyed by
+// week needs to know that it can't panic.
 pub fn Week.containing(date: Date) -> Week {
   claim never panics
   claim result.number <= weeks_in(result.year)

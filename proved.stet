@@ -92,7 +92,6 @@ pub proof fn shuffling_changes_no_pairing(
   claim if first fails _ { second fails _ }
   claim if first succeeds and second succeeds { are_paired_alike(first, second) }
 
-  same_refusal(rows, shuffled, calendar, policy)
   if first succeeds and second succeeds {
     prove every pair in first {
       any other in second { is_same_pair(pair, other) }

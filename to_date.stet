@@ -78,7 +78,6 @@ pub fn compare_to_date<Item: Copy, Series: Key + Ordered + Shown + Copy + Owned,
 
   spec whole = pairs
   for at, edit pair in pairs {
-    invariant pairs.size == whole.size
     invariant every i in at..pairs.size { identical(pairs[i], whole[i]) }
     invariant every i in 0..at {
       if whole[i].period == cutoff.period {
@@ -97,7 +96,6 @@ pub fn compare_to_date<Item: Copy, Series: Key + Ordered + Shown + Copy + Owned,
         and follows_policy(pairs[i].counterpart, step_back(pairs[i].period), policy)
     }
   } by {
-    cutting_keeps_the_items(pairs[i], whole[i], items, key_of, cutoff, elapsed_at, length_of)
     cutting_keeps_the_periods(
       pairs[i],
       whole[i],
@@ -172,10 +170,6 @@ fn compare_so_far<Item: Copy, Series: Key + Ordered + Shown + Copy + Owned, Peri
   }
 
   so_far = items.filter(item => cutoff.covers(key_of(item).1, elapsed_at(item)))
-  prove identical(
-    so_far,
-    items.filter(item => is_reached(cutoff, key_of(item).1, elapsed_at(item))),
-  )
   pairs = compare(so_far, key_of, step_back, policy)
   prove every pair in pairs {
     has_items_so_far(pair, items, key_of, cutoff, elapsed_at)

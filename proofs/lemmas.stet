@@ -88,7 +88,6 @@ proof fn earlier_periods_are_whole<Item, Series: Equal, Period: Ordered>(
   claim has_items_so_far(pair, items, key_of, cutoff, elapsed_at)
   claim is_whole(pair.counterpart, items, key_of, pair.series)
 
-  items_so_far(items, key_of, pair.series, pair.period, cutoff, elapsed_at)
   prove pair.period <= cutoff.period
   prove every period in candidates {
     identical(
@@ -149,20 +148,6 @@ spec fn is_cut_from<Item, Series, Period: Equal>(
       (:found(_), _) => false
       else => identical(pair.counterpart, whole.counterpart)
     }
-}
-
-proof fn cutting_keeps_the_items<Item, Series: Equal, Period: Equal>(
-  pair: Pair<Item, Series, Period>,
-  whole: Pair<Item, Series, Period>,
-  items: [Item],
-  key_of: fn(Item) -> (Series, Period),
-  cutoff: Cutoff<Period>,
-  elapsed_at: fn(Item) -> Int,
-  length_of: fn(Period) -> Size,
-) {
-  require is_cut_from(pair, whole, cutoff, elapsed_at, length_of)
-  require is_whole(whole.counterpart, items, key_of, whole.series)
-  claim is_cut(pair.counterpart, items, key_of, pair.series, cutoff, elapsed_at, length_of)
 }
 
 proof fn cutting_keeps_the_periods<Item, Series, Period: Ordered>(

@@ -9,7 +9,6 @@ proof fn same_items(rows: [Row], shuffled: [Row], series: Int, period: Int) {
   spec mine = lookback.items_at(rows, key_of, series, period)
   spec theirs = lookback.items_at(shuffled, key_of, series, period)
   claim is_permutation(mine, theirs) and mine.size == theirs.size
-  permutation_filter(rows, shuffled, row => key_of(row) == (series, period))
 }
 
 proof fn same_refusal(rows: [Row], shuffled: [Row], calendar: Calendar, policy: Policy) {
@@ -17,7 +16,6 @@ proof fn same_refusal(rows: [Row], shuffled: [Row], calendar: Calendar, policy: 
   claim lookback.is_refused(rows, key_of, period => calendar.step_back(period), policy)
     == lookback.is_refused(shuffled, key_of, period => calendar.step_back(period), policy)
 
-  permutation_has_same_items(rows, shuffled)
   prove every row in rows {
     lookback.items_at(rows, key_of, row.series, row.period).size
       == lookback.items_at(shuffled, key_of, row.series, row.period).size
@@ -46,8 +44,6 @@ proof fn same_whole_counterpart(
     mine = lookback.items_at(rows, key_of, series, period)
     theirs = lookback.items_at(shuffled, key_of, series, period)
     is_permutation(mine, theirs) and mine.size == theirs.size
-  } by {
-    same_items(rows, shuffled, series, period)
   }
 }
 
@@ -79,8 +75,6 @@ proof fn same_refusal_to_date(
       period => calendar.length_of(period),
     )
 
-  permutation_has_same_items(rows, shuffled)
-  permutation_filter(rows, shuffled, row => lookback.is_reached(cutoff, key_of(row).1, row.elapsed))
   same_refusal(mine, theirs, calendar, policy)
 }
 
@@ -93,7 +87,6 @@ proof fn same_items_so_far(
   require is_permutation(rows, shuffled)
   require lookback.has_items_so_far(pair, rows, key_of, cutoff, row => row.elapsed)
 
-  spec mine = lookback.items_at(rows, key_of, pair.series, pair.period)
   spec theirs = lookback.items_at(shuffled, key_of, pair.series, pair.period)
   claim is_permutation(
     pair.items,
@@ -104,8 +97,6 @@ proof fn same_items_so_far(
       and lookback.is_reached(cutoff, pair.period, row.elapsed)
   }
 
-  same_items(rows, shuffled, pair.series, pair.period)
-  permutation_filter(mine, theirs, row => lookback.is_reached(cutoff, pair.period, row.elapsed))
   prove rows.has(pair.items[0])
 }
 
@@ -193,7 +184,4 @@ proof fn same_items_by(
   )
   claim mine.filter(row => row.elapsed <= limit).size
     == theirs.filter(row => row.elapsed <= limit).size
-
-  same_items(rows, shuffled, series, period)
-  permutation_filter(mine, theirs, row => row.elapsed <= limit)
 }
