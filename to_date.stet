@@ -47,7 +47,8 @@ pub fn compare_to_date<Item: Copy, Series: Key + Ordered + Shown + Copy + Owned,
   // The counterpart is the one that `compare` would give, and is cut if the period is unfinished.
   claim if succeeds {
     every pair in result {
-      follows_policy(pair.counterpart, step_back(pair.period), policy)
+      step_back(pair.period).all(earlier => earlier < pair.period)
+        and follows_policy(pair.counterpart, step_back(pair.period), policy)
     }
   }
 
