@@ -20,3 +20,16 @@
    that cutoff is left out.
 5. Each of my items up to the cutoff gets exactly one answer.
 6. Where there's no counterpart or several, the policy that I stated decides, and nothing is guessed.
+
+## Other rules
+- A period that a step names twice counts once.
+- An item at exactly the cutoff is within it.
+- With `:same_time`, the matching cutoff stops at the end of a shorter period, so 30 days of March are
+  compared with all of February.
+- `:same_time` counts units and not dates, so a year to date is a day out after a February 29. To match
+  by date, have `elapsed_at` and `length_of` count every year as if it had that day.
+- Of several absent periods, the oldest is named, and one with no items at all comes before one with
+  none by the cutoff.
+- Items in periods after the cutoff's are ignored, and aren't checked.
+- A series that had items in the earlier period and has none now gets no pair.
+- A refusal names the same series and period however the input is ordered.
