@@ -5,15 +5,44 @@ pub module
 
 import time { Date, YearMonth }
 
-pub fn previous_month(month: YearMonth) -> List<YearMonth> { listed(month.plus_months(-1)) }
+pub fn previous_month(month: YearMonth) -> List<YearMonth> {
+  claim result.size == if month.year == 0 and month.month == 1 { 0 } else { 1 }
+  claim every earlier in result {
+    if month.month == 1 {
+      earlier.year == month.year - 1 and earlier.month == 12
+    } else {
+      earlier.year == month.year and earlier.month == month.month - 1
+    }
+  }
 
-pub fn same_month_last_year(month: YearMonth) -> List<YearMonth> { listed(month.plus_months(-12)) }
+  listed(month.plus_months(-1))
+}
+
+pub fn same_month_last_year(month: YearMonth) -> List<YearMonth> {
+  claim result.size == if month.year == 0 { 0 } else { 1 }
+  claim every earlier in result {
+    earlier.year == month.year - 1 and earlier.month == month.month
+  }
+
+  listed(month.plus_months(-12))
+}
 
 // A month's length in days, to pass as `length_of`.
-pub fn days_in_month(month: YearMonth) -> Size { time.days_in_month(month.year, month.month) }
+pub fn days_in_month(month: YearMonth) -> Size {
+  claim every day: Int {
+    (Date.of(month.year, month.month, day) is not none) == (1 <= day <= result)
+  }
+
+  time.days_in_month(month.year, month.month)
+}
 
 // February 29 has no counterpart.
 pub fn same_date_last_year(date: Date) -> List<Date> {
+  claim result.size == if date.year == 0 or (date.month == 2 and date.day == 29) { 0 } else { 1 }
+  claim every earlier in result {
+    earlier.year == date.year - 1 and earlier.month == date.month and earlier.day == date.day
+  }
+
   listed(Date.of(date.year - 1, date.month, date.day))
 }
 

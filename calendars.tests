@@ -17,6 +17,25 @@ test "a leap day has no counterpart, and shifts no other day" {
   expect same_date_last_year(date("2025-02-28")) == [date("2024-02-28")]
 }
 
+// Counting rows back is right for a list that has no gaps, so that's the model here.
+test "every month steps one or twelve places back in the list of all months" {
+  months = month(0, 1).through(month(9999, 12))
+  for at, now in months {
+    expect previous_month(now) == if at < 1 { [] } else { [months[at - 1]] }
+    expect same_month_last_year(now) == if at < 12 { [] } else { [months[at - 12]] }
+    expect days_in_month(now) == now.last_day().day
+  }
+}
+
+test "without leap days, every date steps 365 places back" {
+  first_year = each(0, 1896, 1996, 9990)
+  days = month(first_year, 1).first_day().through(month(first_year + 9, 12).last_day())
+  usual = days.filter(day => not (day.month == 2 and day.day == 29))
+  for at in 365..usual.size { expect same_date_last_year(usual[at]) == [usual[at - 365]] }
+}
+
+expect same_date_last_year(date("0000-12-31")) == []
+
 test "the three steps for weeks differ around an extra week" {
   expect same_week_last_year(week(2026, 53)) == []
   expect same_week_last_year(week(2027, 52)) == [week(2026, 52)]
