@@ -3,6 +3,8 @@
 
 pub module
 
+part proofs/weeks
+
 import time { Date, YearMonth }
 
 pub fn previous_month(month: YearMonth) -> List<YearMonth> {
@@ -53,6 +55,10 @@ pub type WeekNumber = Int where 1 <= it <= 53
 // A week of ISO 8601, which starts on a Monday. Most years have 52, and some have 53.
 pub type Week { pub readonly year: WeekYear, pub readonly number: WeekNumber }
 
+// `Week.of` and `Week.containing` only make such weeks. As a claim on the type, it would swamp the
+// proofs about items that are keyed by week.
+pub spec fn is_real(week: Week) -> Bool { week.number <= weeks_in(week.year) }
+
 pub Week is Ordered
 
 pub Week is Shown {
@@ -72,7 +78,7 @@ pub fn Week.of(year: Int, number: Int) -> Week? {
 // week needs to know that it can't panic.
 pub fn Week.containing(date: Date) -> Week {
   claim never panics
-  claim result.number <= weeks_in(result.year)
+  claim is_real(result)
 
   day = date.day_of_year()
   days_since_monday = (last_weekday(date.year - 1) + day - 1) % 7
@@ -89,10 +95,28 @@ pub fn Week.containing(date: Date) -> Week {
 }
 
 // Week 53 has no counterpart, and is no week's counterpart.
-pub fn same_week_last_year(week: Week) -> List<Week> { listed(Week.of(week.year - 1, week.number)) }
+pub fn same_week_last_year(week: Week) -> List<Week> {
+  claim if is_real(week) {
+    result.size == if week.year >= 0 and week.number <= 52 { 1 } else { 0 }
+  }
+
+  claim every earlier in result {
+    earlier.year == week.year - 1 and earlier.number == week.number
+  }
+
+  // Two years in a row never both have a week 53.
+  listed(Week.of(week.year - 1, week.number))
+}
 
 // The same, except that week 52 corresponds to both 52 and 53 if last year had them.
 pub fn same_week_with_extra(week: Week) -> List<Week> {
+  spec has_extra = week.number == 52 and week.year >= 0 and weeks_in(week.year - 1) == 53
+  claim if not has_extra { result == same_week_last_year(week) }
+  claim if has_extra {
+    result.map(earlier => (earlier.year, earlier.number))
+      == [(week.year - 1, 52), (week.year - 1, 53)]
+  }
+
   same = same_week_last_year(week)
   if week.number == 52 { same + listed(Week.of(week.year - 1, 53)) } else { same }
 }

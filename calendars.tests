@@ -77,3 +77,24 @@ test "52 weeks earlier is 364 days earlier" {
     expect fifty_two_weeks_earlier(Week.containing(Date.from_day_number(day))) == [earlier]
   }
 }
+
+// The model searches last year's weeks, as the standard library numbers their Thursdays.
+test "every week steps back to the week of last year that has its number" {
+  var last_year = List<Week>()
+  for year in 1999..=2400 {
+    days = month(year, 1).first_day().through(month(year, 12).last_day())
+    weeks = days.filter(day => day.weekday() == 4).map(day => week(year, day.iso_week().1))
+    if year > 1999 {
+      for now in weeks {
+        expect same_week_last_year(now) == last_year.filter(then => then.number == now.number)
+        expect same_week_with_extra(now)
+          == last_year.filter(then => min(then.number, 52) == now.number)
+      }
+
+      // With the extra week, each of last year's weeks is counted once.
+      expect weeks.flat_map(same_week_with_extra) == last_year
+    }
+
+    last_year = weeks
+  }
+}
