@@ -91,6 +91,12 @@ pub Refusal is Shown {
 
 // Returns the items of all the earlier periods, or none unless the counterpart was found.
 pub fn Counterpart.items<Item: Copy, Period>(self) -> List<Item>? {
+  // An empty list in place of none would be added up as zero.
+  claim match self {
+    :found(parts) => result is some(all) and identical(all, parts.flat_map(part => part.items))
+    :missing(_) | :ambiguous(_) => result is none
+  }
+
   :found(parts) = self else return none
   parts.flat_map(part => part.items)
 }

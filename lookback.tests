@@ -95,6 +95,17 @@ test "a chosen week that has no items isn't replaced by the other" {
   expect last_counterpart(only_52, choosing(each(:report, :together))).items() is none
 }
 
+test "a counterpart that wasn't found has no items to add up, not even an empty list" {
+  counterpart: Counterpart<Figure, Int> = each(
+    :missing(:no_period),
+    :missing(:no_items(2401)),
+    :missing(:nothing_by_cutoff(2401)),
+    :ambiguous([2052, 2053]),
+  )
+
+  expect counterpart.items() is none
+}
+
 test "a period that the calendar names twice counts once" {
   earlier = figure("north", 2401, 1)
   policy = choosing(each(SeveralPeriods.all))

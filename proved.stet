@@ -77,6 +77,12 @@ pub spec fn is_own_history(pair: Pair<Row, Int, Int>, rows: [Row]) -> Bool {
   }
 }
 
+// Whatever a caller gets from `items` has something to add up, so no gap can pass for zero.
+pub proof fn no_counterpart_is_an_empty_list(pair: Pair<Row, Int, Int>, rows: [Row]) {
+  require is_own_history(pair, rows)
+  claim if pair.counterpart.items() is some(earlier) { earlier.size > 0 }
+}
+
 // Shuffling changes neither whether a comparison is refused, nor any pairing. The two lists can be
 // swapped, so whatever one result has, the other has too.
 pub proof fn shuffling_changes_no_pairing(
