@@ -132,4 +132,13 @@ test "a step that doesn't go back is refused" {
   ) fails :not_earlier("2501")
 }
 
-expect "{Refusal.several_items("north", "2401")}" == "north has several items in 2401"
+fn message(refusal: Refusal) -> Text { "{refusal}" }
+
+test message {
+  :no_period("2053")              => "no earlier period corresponds to 2053"
+  :several_periods("2152")        => "several earlier periods correspond to 2152"
+  :several_items("north", "2401") => "north has several items in 2401"
+  :not_earlier("2501")            => "stepping back from 2501 gave a period that isn't earlier"
+  :cutoff_outside("2502")         => "the cutoff's elapsed time is outside 2502"
+  :item_outside("north", "2502")  => "north has an item whose elapsed time is outside 2502"
+}
