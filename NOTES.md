@@ -32,4 +32,6 @@
   none by the cutoff.
 - Items in periods after the cutoff's are ignored, and aren't checked.
 - A series that had items in the earlier period and has none now gets no pair.
-- A refusal names the same series and period however the input is ordered.
+- A refusal is the same however the input is ordered. If several are due, a cutoff outside its period
+  comes first, and then an item outside its period. Otherwise the first series and period at fault is
+  named, for several items, a step that doesn't go back, or no period or several, in that order.
