@@ -135,6 +135,19 @@ pub fn compare<Item: Copy, Series: Key + Ordered + Shown + Copy + Owned, Period:
     }
   }
 
+  claim if succeeds {
+    every pair in result {
+      names_oldest_absent(
+        pair.counterpart,
+        items,
+        key_of,
+        pair.series,
+        step_back(pair.period),
+        policy,
+      )
+    }
+  }
+
   // It refuses only what the policy says to, and a step that doesn't go back.
   claim fails == is_refused(items, key_of, step_back, policy)
 
@@ -168,6 +181,31 @@ pub fn compare<Item: Copy, Series: Key + Ordered + Shown + Copy + Owned, Period:
   prove every pair in pairs { is_from_groups(pair.counterpart, groups, pair.series) }
   prove every pair in pairs { is_whole(pair.counterpart, items, key_of, pair.series) } by {
     groups_are_whole(pair.counterpart, groups, items, key_of, pair.series)
+  }
+
+  prove every pair in pairs {
+    has_groups_before_gap(pair.counterpart, groups, pair.series, step_back(pair.period), policy)
+  }
+
+  prove every pair in pairs {
+    names_oldest_absent(
+      pair.counterpart,
+      items,
+      key_of,
+      pair.series,
+      step_back(pair.period),
+      policy,
+    )
+  } by {
+    groups_give_the_oldest_gap(
+      pair.counterpart,
+      groups,
+      items,
+      key_of,
+      pair.series,
+      step_back(pair.period),
+      policy,
+    )
   }
 
   pairs
@@ -209,6 +247,9 @@ fn find_counterpart<Item: Copy, Series: Key + Copy + Owned, Period: Key + Ordere
   claim fails == is_step_refused(period, candidates, policy)
   claim if succeeds { follows_policy(result, candidates, policy) }
   claim if succeeds { is_from_groups(result, groups, series) }
+  claim if succeeds {
+    has_groups_before_gap(result, groups, series, candidates, policy)
+  }
 
   // A period that's compared with itself would show no change, and look like a real answer.
   if candidates.any(candidate => candidate >= period) { fail :not_earlier("{period}") }
@@ -241,7 +282,9 @@ fn look_up<Item: Copy, Series: Key + Copy, Period: Key + Copy>(
   claim is_from_groups(result, groups, series)
   claim match result {
     :found(parts) => parts.map(part => part.period) == periods
-    :missing(:no_items(period)) => periods.has(period)
+    :missing(:no_items(period)) => any at in 0..periods.size {
+      periods[at] == period and every i in 0..at { groups.has((series, periods[i])) }
+    }
     else => false
   }
 

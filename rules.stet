@@ -79,6 +79,9 @@ pub spec fn follows_policy<Item, Period: Ordered>(
       and has_several(candidates)
       and (every period in periods { candidates.has(period) })
       and (every period in candidates { periods.has(period) })
+      and every j in 0..periods.size {
+        every i in 0..j { periods[i] < periods[j] }
+      }
   }
 }
 
@@ -113,6 +116,28 @@ pub spec fn is_whole<Item, Series: Equal, Period: Equal>(
     :missing(:no_items(period)) => items_at(items, key_of, series, period).size == 0
     :missing(:nothing_by_cutoff(_)) => false
     :missing(:no_period) | :ambiguous(_) => true
+  }
+}
+
+// Whether a gap names the oldest of the chosen periods that have no items, if there are any.
+pub spec fn names_oldest_absent<Item, Series: Equal, Period: Ordered>(
+  counterpart: Counterpart<Item, Period>,
+  items: [Item],
+  key_of: fn(Item) -> (Series, Period),
+  series: Series,
+  candidates: [Period],
+  policy: Policy,
+) -> Bool {
+  match counterpart {
+    :missing(:no_items(named)) => every period in candidates {
+      if period < named and is_chosen(period, candidates, policy) {
+        items_at(items, key_of, series, period).size > 0
+      }
+    }
+    :missing(:nothing_by_cutoff(_)) => every period in candidates {
+      if is_chosen(period, candidates, policy) { items_at(items, key_of, series, period).size > 0 }
+    }
+    :found(_) | :missing(:no_period) | :ambiguous(_) => true
   }
 }
 
@@ -164,6 +189,27 @@ pub spec fn is_cut<Item, Series: Equal, Period: Equal>(
         elapsed_at(item) > matching_point(cutoff, period, length_of)
       }
     :missing(:no_period) | :ambiguous(_) => true
+  }
+}
+
+// Whether `:nothing_by_cutoff` names the oldest of the chosen periods that it's true of.
+pub spec fn names_oldest_late<Item, Series: Equal, Period: Ordered>(
+  counterpart: Counterpart<Item, Period>,
+  items: [Item],
+  key_of: fn(Item) -> (Series, Period),
+  series: Series,
+  candidates: [Period],
+  policy: Policy,
+  cutoff: Cutoff<Period>,
+  elapsed_at: fn(Item) -> Int,
+  length_of: fn(Period) -> Size,
+) -> Bool {
+  :missing(:nothing_by_cutoff(named)) = counterpart else return true
+  every period in candidates {
+    if period < named and is_chosen(period, candidates, policy) {
+      limit = matching_point(cutoff, period, length_of)
+      items_at(items, key_of, series, period).filter(item => elapsed_at(item) <= limit).size > 0
+    }
   }
 }
 

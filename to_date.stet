@@ -63,6 +63,30 @@ pub fn compare_to_date<Item: Copy, Series: Key + Ordered + Shown + Copy + Owned,
     }
   }
 
+  claim if succeeds {
+    every pair in result {
+      names_oldest_absent(
+        pair.counterpart,
+        items,
+        key_of,
+        pair.series,
+        step_back(pair.period),
+        policy,
+      )
+        and names_oldest_late(
+          pair.counterpart,
+          items,
+          key_of,
+          pair.series,
+          step_back(pair.period),
+          policy,
+          cutoff,
+          elapsed_at,
+          length_of,
+        )
+    }
+  }
+
   // It refuses only a time outside its period, and what `compare` would of the items so far.
   claim fails
     == (has_stray_time(items, key_of, cutoff, elapsed_at, length_of)
@@ -100,6 +124,42 @@ pub fn compare_to_date<Item: Copy, Series: Key + Ordered + Shown + Copy + Owned,
     cutting_keeps_the_periods(
       pairs[i],
       whole[i],
+      step_back(whole[i].period),
+      policy,
+      cutoff,
+      elapsed_at,
+      length_of,
+    )
+  }
+
+  prove every i in 0..pairs.size {
+    if whole[i].period == cutoff.period {
+      names_oldest_absent(
+        pairs[i].counterpart,
+        items,
+        key_of,
+        pairs[i].series,
+        step_back(pairs[i].period),
+        policy,
+      )
+        and names_oldest_late(
+          pairs[i].counterpart,
+          items,
+          key_of,
+          pairs[i].series,
+          step_back(pairs[i].period),
+          policy,
+          cutoff,
+          elapsed_at,
+          length_of,
+        )
+    }
+  } by {
+    cutting_names_the_oldest_gap(
+      pairs[i],
+      whole[i],
+      items,
+      key_of,
       step_back(whole[i].period),
       policy,
       cutoff,
@@ -170,11 +230,32 @@ fn compare_so_far<Item: Copy, Series: Key + Ordered + Shown + Copy + Owned, Peri
     }
   }
 
+  claim if succeeds {
+    every pair in result {
+      names_oldest_absent(
+        pair.counterpart,
+        items,
+        key_of,
+        pair.series,
+        step_back(pair.period),
+        policy,
+      )
+    }
+  }
+
   so_far = items.filter(item => cutoff.covers(key_of(item).1, elapsed_at(item)))
   pairs = compare(so_far, key_of, step_back, policy)
   prove every pair in pairs {
     has_items_so_far(pair, items, key_of, cutoff, elapsed_at)
       and is_whole(pair.counterpart, items, key_of, pair.series)
+      and names_oldest_absent(
+        pair.counterpart,
+        items,
+        key_of,
+        pair.series,
+        step_back(pair.period),
+        policy,
+      )
   } by {
     earlier_periods_are_whole(
       pair,

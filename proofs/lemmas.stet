@@ -43,6 +43,34 @@ proof fn groups_are_whole<Item, Series: Key, Period: Key>(
   }
 }
 
+spec fn has_groups_before_gap<Item, Series: Key, Period: Key + Ordered>(
+  counterpart: Counterpart<Item, Period>,
+  groups: Map<(Series, Period), List<Item>>,
+  series: Series,
+  candidates: [Period],
+  policy: Policy,
+) -> Bool {
+  :missing(:no_items(named)) = counterpart else return true
+  every period in candidates {
+    if period < named and is_chosen(period, candidates, policy) { groups.has((series, period)) }
+  }
+}
+
+proof fn groups_give_the_oldest_gap<Item, Series: Key, Period: Key + Ordered>(
+  counterpart: Counterpart<Item, Period>,
+  groups: Map<(Series, Period), List<Item>>,
+  items: [Item],
+  key_of: fn(Item) -> (Series, Period),
+  series: Series,
+  candidates: [Period],
+  policy: Policy,
+) {
+  require are_groups_of(groups, items, key_of)
+  require is_from_groups(counterpart, groups, series)
+  require has_groups_before_gap(counterpart, groups, series, candidates, policy)
+  claim names_oldest_absent(counterpart, items, key_of, series, candidates, policy)
+}
+
 // `earlier` is the candidates in order, without repeats.
 proof fn ends_are_chosen<Period: Ordered>(earlier: [Period], candidates: [Period], policy: Policy) {
   require every period in earlier { candidates.has(period) }
@@ -85,8 +113,10 @@ proof fn earlier_periods_are_whole<Item, Series: Equal, Period: Ordered>(
   require every candidate in candidates { candidate < pair.period }
   require follows_policy(pair.counterpart, candidates, policy)
   require is_whole(pair.counterpart, so_far, key_of, pair.series)
+  require names_oldest_absent(pair.counterpart, so_far, key_of, pair.series, candidates, policy)
   claim has_items_so_far(pair, items, key_of, cutoff, elapsed_at)
   claim is_whole(pair.counterpart, items, key_of, pair.series)
+  claim names_oldest_absent(pair.counterpart, items, key_of, pair.series, candidates, policy)
 
   prove pair.period <= cutoff.period
   prove every period in candidates {
@@ -140,10 +170,15 @@ spec fn is_cut_from<Item, Series, Period: Equal>(
             and part.items.size > 0
             and identical(part.items, parts[i].items.filter(item => elapsed_at(item) <= limit))
         }
-      (:found(parts), :missing(:nothing_by_cutoff(period))) => any part in parts {
-        part.period == period and every item in part.items {
-          elapsed_at(item) > matching_point(cutoff, period, length_of)
-        }
+      (:found(parts), :missing(:nothing_by_cutoff(period))) => any at in 0..parts.size {
+        parts[at].period == period
+          and (every item in parts[at].items {
+            elapsed_at(item) > matching_point(cutoff, period, length_of)
+          })
+          and every i in 0..at {
+            limit = matching_point(cutoff, parts[i].period, length_of)
+            parts[i].items.filter(item => elapsed_at(item) <= limit).size > 0
+          }
       }
       (:found(_), _) => false
       else => identical(pair.counterpart, whole.counterpart)
@@ -162,4 +197,25 @@ proof fn cutting_keeps_the_periods<Item, Series, Period: Ordered>(
   require is_cut_from(pair, whole, cutoff, elapsed_at, length_of)
   require follows_policy(whole.counterpart, candidates, policy)
   claim follows_policy(pair.counterpart, candidates, policy)
+}
+
+proof fn cutting_names_the_oldest_gap<Item, Series: Equal, Period: Ordered>(
+  pair: Pair<Item, Series, Period>,
+  whole: Pair<Item, Series, Period>,
+  items: [Item],
+  key_of: fn(Item) -> (Series, Period),
+  candidates: [Period],
+  policy: Policy,
+  cutoff: Cutoff<Period>,
+  elapsed_at: fn(Item) -> Int,
+  length_of: fn(Period) -> Size,
+) {
+  require is_cut_from(pair, whole, cutoff, elapsed_at, length_of)
+  require follows_policy(whole.counterpart, candidates, policy)
+  require is_whole(whole.counterpart, items, key_of, whole.series)
+  require names_oldest_absent(whole.counterpart, items, key_of, whole.series, candidates, policy)
+  claim names_oldest_absent(pair.counterpart, items, key_of, pair.series, candidates, policy)
+  claim names_oldest_late(
+    pair.counterpart, items, key_of, pair.series, candidates, policy, cutoff, elapsed_at, length_of,
+  )
 }
