@@ -169,6 +169,7 @@ pub spec fn are_paired_alike(pairs: [Pair<Row, Int, Int>], others: [Pair<Row, In
 pub spec fn is_same_pair(a: Pair<Row, Int, Int>, b: Pair<Row, Int, Int>) -> Bool {
   a.series == b.series
     and a.period == b.period
+    and a.cutoff == b.cutoff
     and is_permutation(a.items, b.items)
     and is_same_counterpart(a.counterpart, b.counterpart)
 }
@@ -177,10 +178,13 @@ pub spec fn is_same_counterpart(a: Counterpart<Row, Int>, b: Counterpart<Row, In
   match (a, b) {
     (:found(parts), :found(others)) => every part in parts {
       any other in others {
-        part.period == other.period and is_permutation(part.items, other.items)
+        part.period == other.period
+          and part.cutoff == other.cutoff
+          and is_permutation(part.items, other.items)
       }
     }
-    (:missing(_), :missing(_)) | (:ambiguous(_), :ambiguous(_)) => true
+    (:missing(gap), :missing(other)) => gap == other
+    (:ambiguous(periods), :ambiguous(others)) => periods == others
     else => false
   }
 }
