@@ -150,6 +150,7 @@ pub fn compare<Item: Copy, Series: Key + Ordered + Shown + Copy + Owned, Period:
 
   // It refuses only what the policy says to, and a step that doesn't go back.
   claim fails == is_refused(items, key_of, step_back, policy)
+  claim if fails refusal { is_true_reason(refusal, items, key_of, step_back, policy) }
 
   groups = group_items(items, key_of)
 
@@ -245,6 +246,7 @@ fn find_counterpart<Item: Copy, Series: Key + Copy + Owned, Period: Key + Ordere
   policy: Policy,
 ) -> Counterpart<Item, Period> fails Refusal {
   claim fails == is_step_refused(period, candidates, policy)
+  claim if fails refusal { is_step_fault(refusal, period, candidates, policy) }
   claim if succeeds { follows_policy(result, candidates, policy) }
   claim if succeeds { is_from_groups(result, groups, series) }
   claim if succeeds {

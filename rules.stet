@@ -49,6 +49,45 @@ pub spec fn is_refused<Item, Series: Equal, Period: Ordered>(
   }
 }
 
+// Whether a refusal says something that's true of this period's step, and that calls for one.
+pub spec fn is_step_fault<Period: Ordered + Shown>(
+  refusal: Refusal,
+  period: Period,
+  candidates: [Period],
+  policy: Policy,
+) -> Bool {
+  match refusal {
+    :not_earlier(named) => named == "{period}"
+      and any candidate in candidates { candidate >= period }
+    :no_period(named) =>
+      named == "{period}" and policy.no_period == :refuse and candidates.size == 0
+    :several_periods(named) =>
+      named == "{period}" and policy.several_periods == :refuse and has_several(candidates)
+    :several_items(_, _) | :cutoff_outside(_) | :item_outside(_, _) => false
+  }
+}
+
+// Whether a refusal names the series or the period of some item, and a fault that's really there.
+pub spec fn is_true_reason<Item, Series: Equal + Shown, Period: Ordered + Shown>(
+  refusal: Refusal,
+  items: [Item],
+  key_of: fn(Item) -> (Series, Period),
+  step_back: fn(Period) -> List<Period>,
+  policy: Policy,
+) -> Bool {
+  any item in items {
+    (series, period) = key_of(item)
+    if refusal is :several_items(named_series, named_period) {
+      named_series == "{series}"
+        and named_period == "{period}"
+        and policy.several_items == :refuse
+        and items_at(items, key_of, series, period).size > 1
+    } else {
+      is_step_fault(refusal, period, step_back(period), policy)
+    }
+  }
+}
+
 // Whether the policy picks this period from those that the calendar gave.
 pub spec fn is_chosen<Period: Ordered>(
   period: Period,
@@ -237,5 +276,28 @@ pub spec fn has_stray_time<Item, Series, Period: Ordered>(
 ) -> Bool {
   not (0 <= cutoff.elapsed <= length_of(cutoff.period)) or any item in items {
     key_of(item).1 <= cutoff.period and not (0 <= elapsed_at(item) <= length_of(key_of(item).1))
+  }
+}
+
+// Whether a refusal names a time that's really outside its period.
+pub spec fn names_stray_time<Item, Series: Shown, Period: Ordered + Shown>(
+  refusal: Refusal,
+  items: [Item],
+  key_of: fn(Item) -> (Series, Period),
+  cutoff: Cutoff<Period>,
+  elapsed_at: fn(Item) -> Int,
+  length_of: fn(Period) -> Size,
+) -> Bool {
+  match refusal {
+    :cutoff_outside(named) =>
+      named == "{cutoff.period}" and not (0 <= cutoff.elapsed <= length_of(cutoff.period))
+    :item_outside(named_series, named_period) => any item in items {
+      (series, period) = key_of(item)
+      named_series == "{series}"
+        and named_period == "{period}"
+        and period <= cutoff.period
+        and not (0 <= elapsed_at(item) <= length_of(period))
+    }
+    :no_period(_) | :several_periods(_) | :several_items(_, _) | :not_earlier(_) => false
   }
 }

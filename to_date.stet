@@ -96,6 +96,16 @@ pub fn compare_to_date<Item: Copy, Series: Key + Ordered + Shown + Copy + Owned,
         step_back,
         policy,
       ))
+  claim if fails refusal {
+    names_stray_time(refusal, items, key_of, cutoff, elapsed_at, length_of)
+      or is_true_reason(
+        refusal,
+        items.filter(item => is_reached(cutoff, key_of(item).1, elapsed_at(item))),
+        key_of,
+        step_back,
+        policy,
+      )
+  }
 
   check_times(items, key_of, cutoff, elapsed_at, length_of)
   var pairs = compare_so_far(items, key_of, step_back, policy, cutoff, elapsed_at)
@@ -181,6 +191,9 @@ fn check_times<Item: Copy, Series: Ordered + Shown + Copy + Owned, Period: Order
   length_of: fn(Period) -> Size,
 ) fails Refusal {
   claim fails == has_stray_time(items, key_of, cutoff, elapsed_at, length_of)
+  claim if fails refusal {
+    names_stray_time(refusal, items, key_of, cutoff, elapsed_at, length_of)
+  }
 
   if not (0 <= cutoff.elapsed <= length_of(cutoff.period)) {
     fail :cutoff_outside("{cutoff.period}")
@@ -211,6 +224,16 @@ fn compare_so_far<Item: Copy, Series: Key + Ordered + Shown + Copy + Owned, Peri
     step_back,
     policy,
   )
+  claim if fails refusal {
+    is_true_reason(
+      refusal,
+      items.filter(item => is_reached(cutoff, key_of(item).1, elapsed_at(item))),
+      key_of,
+      step_back,
+      policy,
+    )
+  }
+
   claim if succeeds { is_in_key_order(result) }
   claim if succeeds {
     every item in items {
