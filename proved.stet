@@ -14,6 +14,7 @@ pub fn key_of(row: Row) -> (Int, Int) { (row.series, row.period) }
 pub fn Calendar.step_back(self, period: Int) -> List<Int> { @steps.get(period) else [] }
 
 pub fn compare(rows: [Row], calendar: Calendar, policy: Policy) -> List<Pair<Row, Int, Int>> {
+  claim never panics
   claim if succeeds {
     every pair in result { is_own_history(pair, rows) }
   }
@@ -29,6 +30,7 @@ pub fn compare_to_date(
   policy: Policy,
   cutoff: Cutoff<Int>,
 ) -> List<Pair<Row, Int, Int>> {
+  claim never panics
   claim if succeeds {
     every pair in result { is_own_history(pair, rows) }
   }
@@ -36,16 +38,26 @@ pub fn compare_to_date(
   // An unfinished period is never measured against more time than it has had.
   claim if succeeds {
     every pair in result {
-      length = calendar.length_of(cutoff.period)
       if pair.period == cutoff.period
-          and cutoff.elapsed < length
+          and cutoff.elapsed < calendar.length_of(cutoff.period)
           and pair.counterpart is :found(parts) {
         every part in parts {
-          every row in part.items {
-            match cutoff.portion {
-              :same_time => row.elapsed <= cutoff.elapsed
-              :same_share =>
-                row.elapsed * length <= cutoff.elapsed * calendar.length_of(part.period)
+          every row in part.items { not is_ahead(row, calendar, cutoff) }
+        }
+      }
+    }
+  }
+
+  // Nor against less, which would make it look better than it is.
+  claim if succeeds {
+    every pair in result {
+      if pair.period == cutoff.period
+          and cutoff.elapsed < calendar.length_of(cutoff.period)
+          and pair.counterpart is :found(parts) {
+        every part in parts {
+          every row in rows {
+            if key_of(row) == (pair.series, part.period) and not is_ahead(row, calendar, cutoff) {
+              part.items.has(row)
             }
           }
         }
@@ -62,6 +74,16 @@ pub fn compare_to_date(
     row => row.elapsed,
     period => calendar.length_of(period),
   )
+}
+
+// Whether a row is further into its period than the cutoff is into its own. This doesn't divide or
+// round, so it can't share a mistake with `matching_point`.
+pub spec fn is_ahead(row: Row, calendar: Calendar, cutoff: Cutoff<Int>) -> Bool {
+  match cutoff.portion {
+    :same_time => row.elapsed > cutoff.elapsed
+    :same_share => row.elapsed * calendar.length_of(cutoff.period)
+      > cutoff.elapsed * calendar.length_of(row.period)
+  }
 }
 
 // What's found is never empty, made up, another series' or from the same period or a later one.
