@@ -184,31 +184,6 @@ pub fn compare<Item: Copy, Series: Key + Ordered + Shown + Copy + Owned, Period:
     groups_are_whole(pair.counterpart, groups, items, key_of, pair.series)
   }
 
-  prove every pair in pairs {
-    has_groups_before_gap(pair.counterpart, groups, pair.series, step_back(pair.period), policy)
-  }
-
-  prove every pair in pairs {
-    names_oldest_absent(
-      pair.counterpart,
-      items,
-      key_of,
-      pair.series,
-      step_back(pair.period),
-      policy,
-    )
-  } by {
-    groups_give_the_oldest_gap(
-      pair.counterpart,
-      groups,
-      items,
-      key_of,
-      pair.series,
-      step_back(pair.period),
-      policy,
-    )
-  }
-
   pairs
 }
 
@@ -229,12 +204,7 @@ fn sorted_keys<K: Key + Ordered + Copy, V>(map: Map<K, V>) -> List<K> {
   claim every key in result { map.has(key) }
   claim every key, _ in map { result.has(key) }
 
-  keys = map.keys().sorted()
-  prove every j in 0..keys.size {
-    every i in 0..j { keys[i] != keys[j] }
-  }
-
-  keys
+  map.keys().sorted()
 }
 
 // Applies the policy to the periods that the calendar gave for `period`.

@@ -56,21 +56,6 @@ spec fn has_groups_before_gap<Item, Series: Key, Period: Key + Ordered>(
   }
 }
 
-proof fn groups_give_the_oldest_gap<Item, Series: Key, Period: Key + Ordered>(
-  counterpart: Counterpart<Item, Period>,
-  groups: Map<(Series, Period), List<Item>>,
-  items: [Item],
-  key_of: fn(Item) -> (Series, Period),
-  series: Series,
-  candidates: [Period],
-  policy: Policy,
-) {
-  require are_groups_of(groups, items, key_of)
-  require is_from_groups(counterpart, groups, series)
-  require has_groups_before_gap(counterpart, groups, series, candidates, policy)
-  claim names_oldest_absent(counterpart, items, key_of, series, candidates, policy)
-}
-
 // `earlier` is the candidates in order, without repeats.
 proof fn ends_are_chosen<Period: Ordered>(earlier: [Period], candidates: [Period], policy: Policy) {
   require every period in earlier { candidates.has(period) }
@@ -118,7 +103,6 @@ proof fn earlier_periods_are_whole<Item, Series: Equal, Period: Ordered>(
   claim is_whole(pair.counterpart, items, key_of, pair.series)
   claim names_oldest_absent(pair.counterpart, items, key_of, pair.series, candidates, policy)
 
-  prove pair.period <= cutoff.period
   prove every period in candidates {
     identical(
       items_at(so_far, key_of, pair.series, period),

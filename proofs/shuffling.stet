@@ -69,14 +69,6 @@ proof fn same_whole_counterpart(
     prove every part in parts {
       any other in others { part.period == other.period }
     }
-
-    prove every part in parts {
-      every other in others {
-        if part.period == other.period { is_permutation(part.items, other.items) }
-      }
-    } by {
-      same_items(rows, shuffled, series, part.period)
-    }
   }
 }
 
@@ -243,10 +235,6 @@ proof fn gap_is_no_later(
   if a is :missing(:no_items(period) | :nothing_by_cutoff(period)) {
     prove candidates.has(period) and lookback.is_chosen(period, candidates, policy)
     same_items(rows, shuffled, series, period)
-    same_items_by(rows, shuffled, series, period, calendar, cutoff)
-    spec limit = lookback.matching_point(cutoff, period, earlier => calendar.length_of(earlier))
-    prove lookback.items_at(rows, key_of, series, period).filter(row => row.elapsed <= limit).size
-      == 0
   }
 }
 

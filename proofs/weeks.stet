@@ -40,6 +40,7 @@ pub proof fn weeks_are_ordered_by_time(a: Week, b: Week) {
   require is_real(a) and is_real(b)
   claim (a < b) == (monday_of(a.year, a.number) < monday_of(b.year, b.number))
 
+  // Each week is over by the time that any later year starts.
   weeks_fill_the_year(a.year)
   weeks_fill_the_year(b.year)
   years_are_in_order(a.year + 1, b.year)
