@@ -82,15 +82,33 @@ If a period that the policy chose has no items, the counterpart is missing, even
 Items beyond the cutoff get no pair. If the whole period has elapsed, it's compared with the whole of the earlier one, even a longer one. A pair or a part that was cut says where in its `cutoff` field.
 
 ## What's proved
-For calls that return, in both `compare` and `compare_to_date`:
+In both `compare` and `compare_to_date`:
 
 - Each item up to the cutoff is in exactly one pair, and no later item is in any.
 - A counterpart that's found is from the same series, and from just the earlier periods that the step and the policy name. For a finished period, it has all of their items.
-- A counterpart is missing exactly when the step gives no period, or a chosen one has no items to compare with. Nothing stands in for it.
+- A counterpart is missing exactly when the step gives no period, or a chosen one has no items to compare with. Nothing stands in for it. The period that's named is the oldest with no items, or else the oldest with none by the cutoff.
 - For an unfinished period, it has all of the earlier items up to the matching cutoff, and none beyond.
-- Shuffling the input changes no pairing, and doesn't change whether the call is refused. Within a period, items keep their input order.
-- A call is refused only for what the policy refuses, a step that doesn't go back, or an elapsed time outside its period, and always for those.
+- `Counterpart.items` gives none for a counterpart that's missing or ambiguous, and otherwise all of its items.
+- A call is refused only for what the policy refuses, a step that doesn't go back, or an elapsed time outside its period, and always for those. The reason that it gives is true of the series and the period that it names.
+- Shuffling the input doesn't change whether the call is refused. Nor does it change a pairing, a cutoff, the reason for a gap or a list of ambiguous periods. Within a period, items keep their input order.
+- Neither function panics.
 
-The code is generic, but these are checked for one case: Int series and periods, with any table of steps and lengths (proved.stet). All but the one about shuffling are also checked for the demo's types.
+In `calendars`, for the years 0 to 9999:
 
-Some things are only tested: the steps in `calendars`, `Counterpart.items`, which reason a refusal gives, and which of several absent periods is named. The tests also compare the package with a slow model on made-up calendars, and run 1.4 million items through it. That takes about 5 seconds and 1 GB, since a result holds copies of its items.
+- Each step gives just the month, date or weeks that its name says. It gives none only where the calendar has run out, for February 29 in `same_date_last_year`, and for week 53 in the two `same_week` steps.
+- `days_in_month` is the number of dates in the month.
+- Weeks follow ISO 8601, and sort by time. A date is within the week that `Week.containing` gives, and `fifty_two_weeks_earlier` goes back exactly 364 days.
+- No step makes one week the counterpart of two.
+
+### Where the proofs stop
+The comparisons are generic, but they're proved for one case: Int series and periods, with any table of steps and lengths (proved.stet). All but the last two points about them are also proved for the demo's types.
+
+Your own functions are taken at their word. Every call checks that a step goes back and that a time is within its period, but nothing can tell that a step names the wrong earlier period. One of your functions can still panic, and a call can run out of memory.
+
+The proofs about weeks are for those that `Week.of` and `Week.containing` can give, which are the only ways to make one.
+
+### What's only tested
+- Which refusal is given when several are due, and that shuffling doesn't change it.
+- The wording of the six refusals, and how a week prints.
+
+The tests also compare every answer and refusal with a slow model, on made-up calendars that have wrong steps, stray times and periods of length 0. And they run 1.4 million items through the package. That takes about 5 seconds and 1 GB, since a result holds copies of its items.
