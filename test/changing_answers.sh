@@ -1,36 +1,65 @@
 #!/bin/sh
-# A caller's function that changes its answers would make the pairs depend on when it's asked. So a
-# program that passes one has to be refused.
+# A key, a time or a length that changes would make the pairs depend on the order of the input, and
+# on how often it's asked for. So a program that passes such a function has to be refused.
 set -eu
 mkdir -p tmp
 program=tmp/changing_answers.stet
 trap 'rm -f "$program"' EXIT
+status=0
 
-# The rows name a store only where it changes, as a spreadsheet does, and the key remembers it.
-cat > "$program" <<'END'
+# Checks a program that makes a call, and expects it to pass or to get the named error.
+expect() {
+  cat > "$program" <<END
 import lookback { Cutoff, Policy }
+import tzdata
 
 fn main() {
   rows: List<(Text, Int)> = [("north", 3), ("", 2), ("", 1), ("south", 3), ("", 2), ("", 1)]
-  var store: Text = ""
-  pairs = lookback.compare_to_date(
-    rows,
-    row => {
-      if row.0 != "" { store = row.0 }
-      (store, row.1)
-    },
-    month => [month - 1],
-    Policy { no_period: :report, several_periods: :report, several_items: :together },
-    Cutoff { period: 2, elapsed: 5, portion: :same_time },
-    _ => 1,
-    _ => 30,
-  )
-
-  for pair in pairs { Console.print("{pair.series} has {pair.items.size} in {pair.period}") }
+  policy = Policy { no_period: :report, several_periods: :report, several_items: :together }
+  cutoff = Cutoff { period: 2, elapsed: 5, portion: :same_share }
+  paris = tzdata.load("Europe/Paris") else return
+  var store: Text = "", calls = 0
+  _ = lookback.$2
 }
 END
-if stet check "$program"; then
-  stet run "$program"
-  echo "A key that remembers earlier rows was accepted."
-  exit 1
-fi
+  if output=$(stet check "$program" 2>&1); then
+    verdict=passes
+  else
+    verdict=$(echo "$output" | sed -n 's/.*: error: \([a-z-]*\):.*/\1/p' | sort -u)
+  fi
+
+  if [ "$verdict" != "$1" ]; then
+    echo "Expected $1, but got $verdict: $2"
+    status=1
+  fi
+}
+
+to_date() { expect "$1" "compare_to_date(rows, $2, $step, policy, cutoff, $3, $4)"; }
+
+key='row => row'
+step='month => [month - 1]'
+
+expect_of_key() {
+  expect "$1" "compare(rows, $2, $step, policy)"
+  to_date "$1" "$2" '_ => 1' '_ => 30'
+}
+
+# Tries a statement in key_of, in elapsed_at and in length_of.
+expect_of_each() {
+  expect_of_key "$1" "row => { $2; row }"
+  to_date "$1" "$key" "_ => { $2; 1 }" '_ => 30'
+  to_date "$1" "$key" '_ => 1' "_ => { $2; 30 }"
+}
+
+# The rows name a store only where it changes, as a spreadsheet does, and the key remembers it.
+expect_of_key capture-edited 'row => { if row.0 != "" { store = row.0 }; (store, row.1) }'
+
+expect_of_each capture-edited 'calls += 1'
+expect_of_each effect-not-allowed '_ = Clock.now()'
+expect_of_each passes '_ = paris.to_local(Moment.from_ms(0))'
+
+# A step is asked once for each pair, in their order, so it may keep a cache or use a port.
+step='month => { calls += 1; _ = Clock.now(); [month - 1] }'
+expect_of_key passes "$key"
+
+exit $status
