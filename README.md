@@ -43,6 +43,8 @@ fn main() {
 ## Pairs
 `compare(items, key_of, step_back, policy)` returns a pair for each series and period that has items, sorted by series and then by period. Items can be of any type. Series and periods can be numbers, Texts, dates or your own ordered records, as long as a period's `<` means "earlier". If you have only one series, use 0 for it.
 
+`key_of` has to be pure, and so do `elapsed_at` and `length_of` below: the compiler refuses one that changes a variable or reads the clock. If a row's key depends on the rows before it, store it in the item first.
+
 | A pair's `counterpart` | Means |
 |-|-|
 | `:found(parts)` | One part for each earlier period, with its `period` and its `items` |

@@ -106,7 +106,7 @@ pub fn Counterpart.items<Item: Copy, Period>(self) -> List<Item>? {
 // to a period, in any order: usually one, but on an uneven calendar none or several.
 pub fn compare<Item: Copy, Series: Key + Ordered + Shown + Copy + Owned, Period: Key + Ordered + Shown + Copy + Owned>(
   items: [Item],
-  key_of: fn(Item) -> (Series, Period),
+  key_of: pure fn(Item) -> (Series, Period),
   step_back: fn(Period) -> List<Period>,
   policy: Policy,
 ) -> List<Pair<Item, Series, Period>> fails Refusal {

@@ -23,12 +23,12 @@ pub type Portion =
 // that straddles a cutoff is left out, and never split by a guess.
 pub fn compare_to_date<Item: Copy, Series: Key + Ordered + Shown + Copy + Owned, Period: Key + Ordered + Shown + Copy + Owned>(
   items: [Item],
-  key_of: fn(Item) -> (Series, Period),
+  key_of: pure fn(Item) -> (Series, Period),
   step_back: fn(Period) -> List<Period>,
   policy: Policy,
   cutoff: Cutoff<Period>,
-  elapsed_at: fn(Item) -> Int,
-  length_of: fn(Period) -> Size,
+  elapsed_at: pure fn(Item) -> Int,
+  length_of: pure fn(Period) -> Size,
 ) -> List<Pair<Item, Series, Period>> fails Refusal {
   // Each item up to the cutoff is in exactly one pair, and no later item is in any.
   claim if succeeds { is_in_key_order(result) }
