@@ -1,0 +1,34 @@
+#!/bin/sh
+# A program that says `must not panic` has to be able to use the package. It's judged more strictly
+# than the programs in this project are, so this adds the package to a project of its own.
+set -eu
+package=$PWD
+project=$(mktemp -d)
+trap 'rm -rf "$project"' EXIT
+cd "$project"
+stet new . tool empty > /dev/null
+stet add "$package" reports/lookback > /dev/null
+
+cat > src/main.stet <<'END'
+must not panic
+
+import reports/lookback { Cutoff, Policy }
+import reports/lookback/calendars
+import time { Date }
+
+fn main() {
+  today = Date { year: 2027, month: 12, day: 10 }
+  pairs = lookback.compare_to_date(
+    [today],
+    day => (0, day.year_month()),
+    calendars.same_month_last_year,
+    Policy { no_period: :report, several_periods: :report, several_items: :together },
+    Cutoff { period: today.year_month(), elapsed: today.day, portion: :same_time },
+    day => day.day,
+    calendars.days_in_month,
+  )
+
+  for pair in pairs { Console.print("{pair.period}") }
+}
+END
+stet prove
