@@ -3,6 +3,8 @@
 
 pub module
 
+must not panic
+
 part proofs/weeks
 
 import time { Date, YearMonth }

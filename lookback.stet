@@ -6,6 +6,8 @@
 
 pub module
 
+must not panic
+
 part proofs/lemmas, rules, to_date
 
 // What to do where the match isn't one to one. There are no defaults, since each is a decision
