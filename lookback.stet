@@ -156,29 +156,36 @@ pub fn compare<Item: Copy, Series: Key + Ordered + Shown + Copy + Owned, Period:
 
   groups = group_items(items, key_of)
 
-  // Going through the keys in order also keeps a refusal from depending on the input's order.
-  keys = sorted_keys(groups)
-  prove every key in keys {
-    any item in items { key_of(item) == key }
+  // Going through the groups in order also keeps a refusal from depending on the input's order.
+  entries = sorted_entries(groups)
+  prove every entry in entries {
+    any item in items { key_of(item) == entry.key }
   }
 
-  prove every item in items { keys.has(key_of(item)) }
-  prove every key in keys {
-    identical(groups[key], items_at(items, key_of, key.0, key.1))
+  prove every item in items {
+    any entry in entries { entry.key == key_of(item) }
   }
 
-  pairs = keys.map(((series, period)) => {
-    group = groups[(series, period)]
+  prove every entry in entries {
+    identical(entry.value, items_at(items, key_of, entry.key.0, entry.key.1))
+  }
+
+  spec sorted = entries
+  var pairs = List<Pair<Item, Series, Period>>()
+  for at, entry in take entries {
+    invariant pairs.size == at and every i, pair in pairs {
+      (pair.series, pair.period) == sorted[i].key
+        and identical(pair.items, sorted[i].value)
+        and is_paired(pair, groups, step_back(pair.period), policy)
+    }
+
+    MapEntry { key: (series, period), value: group } = take entry
     if group.size > 1 and policy.several_items == :refuse {
       fail Refusal.several_items("{series}", "{period}")
     }
 
     counterpart = find_counterpart(groups, series, period, step_back(period), policy)
-    Pair { series, period, items: group, counterpart }
-  })
-
-  prove every i in 0..keys.size {
-    (pairs[i].series, pairs[i].period) == keys[i] and identical(pairs[i].items, groups[keys[i]])
+    pairs.push(Pair { series, period, items: group, counterpart })
   }
 
   prove every pair in pairs { is_from_groups(pair.counterpart, groups, pair.series) }
@@ -198,15 +205,20 @@ fn group_items<Item: Copy, Series: Key + Copy + Owned, Period: Key + Copy + Owne
   items.group_by(key_of)
 }
 
-fn sorted_keys<K: Key + Ordered + Copy, V>(map: Map<K, V>) -> List<K> {
+fn sorted_entries<K: Key + Ordered + Copy, V: Copy>(map: Map<K, V>) -> List<MapEntry<K, V>> {
   claim every j in 0..result.size {
-    every i in 0..j { result[i] < result[j] }
+    every i in 0..j { result[i].key < result[j].key }
   }
 
-  claim every key in result { map.has(key) }
-  claim every key, _ in map { result.has(key) }
+  claim every entry in result {
+    map.has(entry.key) and identical(map[entry.key], entry.value)
+  }
 
-  map.keys().sorted()
+  claim every key, _ in map {
+    any entry in result { entry.key == key }
+  }
+
+  map.entry_list().sorted_by(entry => entry.key)
 }
 
 // Applies the policy to the periods that the calendar gave for `period`.

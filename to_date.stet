@@ -107,9 +107,14 @@ pub fn compare_to_date<Item: Copy, Series: Key + Ordered + Shown + Copy + Owned,
       )
   }
 
-  check_times(items, key_of, cutoff, elapsed_at, length_of)
+  // A time outside its period was measured from the wrong start or in the wrong unit. Carrying on
+  // would quietly put items on the wrong side of a cutoff.
+  length = length_of(cutoff.period)
+  if not (0 <= cutoff.elapsed <= length) { fail :cutoff_outside("{cutoff.period}") }
+  check_item_times(items, key_of, cutoff, elapsed_at, length_of)
+
   var pairs = compare_so_far(items, key_of, step_back, policy, cutoff, elapsed_at)
-  if cutoff.elapsed == length_of(cutoff.period) { return pairs }
+  if cutoff.elapsed == length { return pairs }
 
   spec whole = pairs
   for at, edit pair in pairs {
@@ -122,7 +127,7 @@ pub fn compare_to_date<Item: Copy, Series: Key + Ordered + Shown + Copy + Owned,
       }
     }
 
-    if pair.period == cutoff.period { pair.cut(cutoff, elapsed_at, length_of) }
+    if pair.period == cutoff.period { pair.cut(cutoff, length, elapsed_at, length_of) }
   }
 
   prove every i in 0..pairs.size {
@@ -181,22 +186,19 @@ pub fn compare_to_date<Item: Copy, Series: Key + Ordered + Shown + Copy + Owned,
   pairs
 }
 
-// A time outside its period was measured from the wrong start or in the wrong unit. Carrying on
-// would quietly put items on the wrong side of a cutoff.
-fn check_times<Item: Copy, Series: Ordered + Shown + Copy + Owned, Period: Ordered + Shown + Copy + Owned>(
+fn check_item_times<Item: Copy, Series: Ordered + Shown + Copy + Owned, Period: Ordered + Shown + Copy + Owned>(
   items: [Item],
   key_of: fn(Item) -> (Series, Period),
   cutoff: Cutoff<Period>,
   elapsed_at: fn(Item) -> Int,
   length_of: fn(Period) -> Size,
 ) fails Refusal {
-  claim fails == has_stray_time(items, key_of, cutoff, elapsed_at, length_of)
-  claim if fails refusal {
-    names_stray_time(refusal, items, key_of, cutoff, elapsed_at, length_of)
+  claim if 0 <= cutoff.elapsed <= length_of(cutoff.period) {
+    fails == has_stray_time(items, key_of, cutoff, elapsed_at, length_of)
   }
 
-  if not (0 <= cutoff.elapsed <= length_of(cutoff.period)) {
-    fail :cutoff_outside("{cutoff.period}")
+  claim if fails refusal {
+    names_stray_time(refusal, items, key_of, cutoff, elapsed_at, length_of)
   }
 
   strays = items.filter(item => {
@@ -299,15 +301,14 @@ fn Cutoff.covers<Period: Ordered>(self, period: Period, elapsed: Int) -> Bool {
   period < @period or (period == @period and elapsed <= @elapsed)
 }
 
-// Returns the point in an earlier period that matches this one.
-fn Cutoff.matching(self, earlier: Period, length_of: fn(Period) -> Size) -> Int {
-  proved require 0 <= @elapsed < length_of(@period)
-  claim result == matching_point(self, earlier, length_of)
+// Returns the point in an earlier period that matches this one, whose own period has `length`.
+fn Cutoff.matching(self, length: Size, earlier: Period, length_of: fn(Period) -> Size) -> Int {
+  require 0 <= @elapsed < length
+  claim if length == length_of(@period) { result == matching_point(self, earlier, length_of) }
 
   match @portion {
     :same_time => min(@elapsed, length_of(earlier))
-    :same_share => length_of(earlier).mul_div(@elapsed, length_of(@period), :floor)
-      else panic("the cutoff is inside its period")
+    :same_share => length_of(earlier).mul_div(@elapsed, length, :floor) else never
   }
 }
 
@@ -316,16 +317,19 @@ fn Cutoff.matching(self, earlier: Period, length_of: fn(Period) -> Size) -> Int 
 fn Pair.cut<Item: Copy, Series, Period: Equal + Copy>(
   edit self,
   cutoff: Cutoff<Period>,
+  length: Size,
   elapsed_at: fn(Item) -> Int,
   length_of: fn(Period) -> Size,
 ) {
-  proved require 0 <= cutoff.elapsed < length_of(cutoff.period)
-  claim is_cut_from(self, old self, cutoff, elapsed_at, length_of)
+  require 0 <= cutoff.elapsed < length
+  claim if length == length_of(cutoff.period) {
+    is_cut_from(self, old self, cutoff, elapsed_at, length_of)
+  }
 
   @cutoff = cutoff.elapsed
   :found(parts) = @counterpart else return
   shortened = parts.map(part => {
-    limit = cutoff.matching(part.period, length_of)
+    limit = cutoff.matching(length, part.period, length_of)
     Part {
       period: part.period,
       items: part.items.filter(item => elapsed_at(item) <= limit),

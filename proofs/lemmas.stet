@@ -56,6 +56,21 @@ spec fn has_groups_before_gap<Item, Series: Key, Period: Key + Ordered>(
   }
 }
 
+// What `compare` knows of each pair that it has made so far.
+spec fn is_paired<Item, Series: Key, Period: Key + Ordered>(
+  pair: Pair<Item, Series, Period>,
+  groups: Map<(Series, Period), List<Item>>,
+  candidates: [Period],
+  policy: Policy,
+) -> Bool {
+  pair.cutoff is none
+    and not (pair.items.size > 1 and policy.several_items == :refuse)
+    and not is_step_refused(pair.period, candidates, policy)
+    and follows_policy(pair.counterpart, candidates, policy)
+    and is_from_groups(pair.counterpart, groups, pair.series)
+    and has_groups_before_gap(pair.counterpart, groups, pair.series, candidates, policy)
+}
+
 // `earlier` is the candidates in order, without repeats.
 proof fn ends_are_chosen<Period: Ordered>(earlier: [Period], candidates: [Period], policy: Policy) {
   require every period in earlier { candidates.has(period) }
