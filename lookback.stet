@@ -188,7 +188,6 @@ pub fn compare<Item: Copy, Series: Key + Ordered + Shown + Copy + Owned, Period:
     pairs.push(Pair { series, period, items: group, counterpart })
   }
 
-  prove every pair in pairs { is_from_groups(pair.counterpart, groups, pair.series) }
   prove every pair in pairs { is_whole(pair.counterpart, items, key_of, pair.series) } by {
     groups_are_whole(pair.counterpart, groups, items, key_of, pair.series)
   }

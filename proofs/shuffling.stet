@@ -179,10 +179,6 @@ proof fn same_cut_counterpart(
     prove every part in parts { lookback.is_chosen(part.period, candidates, policy) }
   }
 
-  if b is :found(others) {
-    prove every other in others { lookback.is_chosen(other.period, candidates, policy) }
-  }
-
   match (a, b) {
     (:found(parts), :found(others)) => {
       prove every part in parts {
@@ -193,8 +189,6 @@ proof fn same_cut_counterpart(
         every other in others {
           if part.period == other.period { is_permutation(part.items, other.items) }
         }
-      } by {
-        same_items_by(rows, shuffled, series, part.period, calendar, cutoff)
       }
     }
     (:found(parts), :missing(:no_items(period) | :nothing_by_cutoff(period)))
