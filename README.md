@@ -99,15 +99,13 @@ In `calendars`, for the years 0 to 9999:
 
 - Each step gives just the month, date or weeks that its name says. It gives none only where the calendar has run out, for February 29 in `same_date_last_year`, and for week 53 in the two `same_week` steps.
 - `days_in_month` is the number of dates in the month.
-- Weeks follow ISO 8601, and sort by time. A date is within the week that `Week.containing` gives, and `fifty_two_weeks_earlier` goes back exactly 364 days.
+- Every `Week` is one that ISO 8601 has, and weeks sort by time. A date is within the week that `Week.containing` gives, and `fifty_two_weeks_earlier` goes back exactly 364 days.
 - No step makes one week the counterpart of two.
 
 ### Where the proofs stop
 The comparisons are generic, but they're proved for one case: Int series and periods, with any table of steps and lengths (proved.stet). All but the last two points about them are also proved for the demo's types.
 
 Your own functions are taken at their word. Every call checks that a step goes back and that a time is within its period, but nothing can tell that a step names the wrong earlier period. One of your functions can still panic, and a call can run out of memory.
-
-The proofs about weeks are for those that `Week.of` and `Week.containing` can give, which are the only ways to make one.
 
 ### What's only tested
 - Which refusal is given when several are due, and that shuffling doesn't change it.

@@ -56,10 +56,7 @@ pub type WeekNumber = Int where 1 <= it <= 53
 
 // A week of ISO 8601, which starts on a Monday. Most years have 52, and some have 53.
 pub type Week { pub readonly year: WeekYear, pub readonly number: WeekNumber }
-
-// `Week.of` and `Week.containing` only make such weeks. As a claim on the type, it would swamp the
-// proofs about items that are keyed by week.
-pub spec fn is_real(week: Week) -> Bool { week.number <= weeks_in(week.year) }
+  claim @number <= weeks_in(@year)
 
 pub Week is Ordered
 
@@ -80,7 +77,6 @@ pub fn Week.of(year: Int, number: Int) -> Week? {
 // week needs to know that it can't panic.
 pub fn Week.containing(date: Date) -> Week {
   claim never panics
-  claim is_real(result)
 
   day = date.day_of_year()
   days_since_monday = (last_weekday(date.year - 1) + day - 1) % 7
@@ -98,10 +94,7 @@ pub fn Week.containing(date: Date) -> Week {
 
 // Week 53 has no counterpart, and is no week's counterpart.
 pub fn same_week_last_year(week: Week) -> List<Week> {
-  claim if is_real(week) {
-    result.size == if week.year >= 0 and week.number <= 52 { 1 } else { 0 }
-  }
-
+  claim result.size == if week.year >= 0 and week.number <= 52 { 1 } else { 0 }
   claim every earlier in result {
     earlier.year == week.year - 1 and earlier.number == week.number
   }

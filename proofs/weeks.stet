@@ -37,7 +37,6 @@ pub proof fn a_date_is_within_its_week(date: Date) {
 }
 
 pub proof fn weeks_are_ordered_by_time(a: Week, b: Week) {
-  require is_real(a) and is_real(b)
   claim (a < b) == (monday_of(a.year, a.number) < monday_of(b.year, b.number))
 
   // Each week is over by the time that any later year starts.
@@ -48,13 +47,10 @@ pub proof fn weeks_are_ordered_by_time(a: Week, b: Week) {
 }
 
 pub proof fn fifty_two_weeks_are_364_days(week: Week) {
-  require is_real(week)
-
   spec steps = fifty_two_weeks_earlier(week)
   claim steps.size == if week.year == -1 { 0 } else { 1 }
   claim every earlier in steps {
-    is_real(earlier)
-      and monday_of(earlier.year, earlier.number) == monday_of(week.year, week.number) - 364
+    monday_of(earlier.year, earlier.number) == monday_of(week.year, week.number) - 364
   }
 
   if week.year >= 0 { weeks_fill_the_year(week.year - 1) }
@@ -62,7 +58,7 @@ pub proof fn fifty_two_weeks_are_364_days(week: Week) {
 
 // Otherwise a total of the counterparts would count that week twice.
 pub proof fn no_week_is_the_counterpart_of_two(a: Week, b: Week, earlier: Week) {
-  require is_real(a) and is_real(b) and a != b
+  require a != b
   claim not (same_week_last_year(a).has(earlier) and same_week_last_year(b).has(earlier))
   claim not (same_week_with_extra(a).has(earlier) and same_week_with_extra(b).has(earlier))
   claim not (fifty_two_weeks_earlier(a).has(earlier) and fifty_two_weeks_earlier(b).has(earlier))
