@@ -52,6 +52,7 @@ test "a week is checked, ordered and printed" {
   expect Week.of(each(Int.min_value(), 10_000), 1) is none
   expect week(2026, 53) < week(2027, 1)
   expect "{Week.containing(date("2027-01-01"))} {week(2027, 1)}" == "2026-W53 2027-W01"
+  expect "{week(987, 6)}" == "0987-W06"
   expect Week.containing(date("0000-01-01")) == week(-1, 52)
   expect Week.containing(date("9999-12-31")) == week(9999, 52)
   expect same_week_last_year(week(-1, 52)) == []
