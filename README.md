@@ -41,7 +41,9 @@ fn main() {
 [demo/main.stet](demo/main.stet) goes on to daily sales, a month so far and a 53rd week.
 
 ## Pairs
-`compare(items, key_of, step_back, policy)` returns a pair for each series and period that has items, sorted by series and then by period. Items can be of any type. Series and periods can be numbers, Texts, dates or your own ordered records, as long as a period's `<` means "earlier". If you have only one series, use 0 for it.
+`compare(items, key_of, step_back, policy)` returns a pair for each series and period that has items, sorted by series and then by period. Items can be of any type that can be copied. Series and periods can be whole numbers, Texts, dates, tuples or your own ordered records. If a series is a variant, use its `name`, and if you have only one, use 0.
+
+A period's `<` has to mean "earlier", or `compare_to_date` leaves out the wrong items. So in a tuple or a record, put the year first.
 
 `key_of` has to be pure, and so do `elapsed_at` and `length_of` below: the compiler refuses one that changes a variable or reads the clock. If a row's key depends on the rows before it, store it in the item first.
 
@@ -81,7 +83,7 @@ If a period that the policy chose has no items, the counterpart is missing, even
 - `elapsed_at` gives how much of its period has passed when an item is complete: 10 for the sales of March 10, and 31 for March's total. An item that straddles a cutoff is left out, and never split.
 - `length_of` gives a period's length, as `calendars.days_in_month` does.
 
-Items beyond the cutoff get no pair. If the whole period has elapsed, it's compared with the whole of the earlier one, even a longer one. A pair or a part that was cut says where in its `cutoff` field.
+Items beyond the cutoff get no pair. If the whole period has elapsed, it's compared with the whole of the earlier one, even a longer one. A pair or a part that was cut says where in its `cutoff` field. Several earlier periods are each cut by themselves, so with `:together`, three days of week 52 can be compared with three of week 52 and three of week 53.
 
 ## What's proved
 In both `compare` and `compare_to_date`:
@@ -93,7 +95,6 @@ In both `compare` and `compare_to_date`:
 - `Counterpart.items` gives none for a counterpart that's missing or ambiguous, and otherwise all of its items.
 - A call is refused only for what the policy refuses, a step that doesn't go back, or an elapsed time outside its period, and always for those. The reason that it gives is true of the series and the period that it names.
 - Shuffling the input doesn't change whether the call is refused. Nor does it change a pairing, a cutoff, the reason for a gap or a list of ambiguous periods. Within a period, items keep their input order.
-- Neither function panics.
 
 In `calendars`, for the years 0 to 9999:
 
@@ -102,8 +103,10 @@ In `calendars`, for the years 0 to 9999:
 - Every `Week` is one that ISO 8601 has, and weeks sort by time. A date is within the week that `Week.containing` gives, and `fifty_two_weeks_earlier` goes back exactly 364 days.
 - No step makes one week the counterpart of two.
 
+Nothing in the package panics, so a program that says `must not panic` can use it.
+
 ### Where the proofs stop
-The comparisons are generic, but they're proved for one case: Int series and periods, with any table of steps and lengths (proved.stet). All but the last two points about them are also proved for the demo's types.
+The comparisons are generic, but their answers are proved for one case: Int series and periods, with any table of steps and lengths (proved.stet). Apart from shuffling and `Counterpart.items`, they're also proved for the demo's two calls.
 
 Your own functions are taken at their word. Every call checks that a step goes back and that a time is within its period, but nothing can tell that a step names the wrong earlier period. One of your functions can still panic, and a call can run out of memory.
 
@@ -111,4 +114,4 @@ Your own functions are taken at their word. Every call checks that a step goes b
 - Which refusal is given when several are due, and that shuffling doesn't change it.
 - The wording of the six refusals, and how a week prints.
 
-The tests also compare every answer and refusal with a slow model, on made-up calendars that have wrong steps, stray times and periods of length 0. And they run 1.4 million items through the package. That takes about 5 seconds and 1 GB, since a result holds copies of its items.
+The tests also compare every answer and refusal with a slow model, on made-up calendars that have wrong steps, stray times and periods of length 0. And they run 1.4 million items through the package. That takes about 5 seconds and 1 GB, since a result holds copies of its items. Each pair has its own copy of its counterpart, so comparing 20,000 periods with one base period of 20,000 Ints takes 3 GB.

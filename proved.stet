@@ -35,7 +35,8 @@ pub fn compare_to_date(
     every pair in result { is_own_history(pair, rows) }
   }
 
-  // An unfinished period is never measured against more time than it has had.
+  // No earlier period is taken further than the unfinished one has got. Each is judged by itself,
+  // so several together can cover more time than it has had.
   claim if succeeds {
     every pair in result {
       if pair.period == cutoff.period
@@ -48,7 +49,7 @@ pub fn compare_to_date(
     }
   }
 
-  // Nor against less, which would make it look better than it is.
+  // Nor is one cut short, which would make the unfinished period look better than it is.
   claim if succeeds {
     every pair in result {
       if pair.period == cutoff.period
