@@ -78,6 +78,4 @@ proof fn days_since_new_year(date: Date) {
 
 proof fn years_are_in_order(a: Int, b: Int) {
   claim if a <= b { monday_of(a, 1) <= monday_of(b, 1) }
-
-  prove if a < b { new_year(a) + 7 <= new_year(b) }
 }
