@@ -1,24 +1,7 @@
 # Notes
 
 ## Open questions about the spec
-- **Is "the same elapsed portion" the same time or the same share?** Ten days of a 30-day month could
-  match ten days of a 31-day one, or a third of it. The caller has to choose, and there's no default.
-- **What may a policy do where there's no counterpart?** The spec forbids a stand-in, so it can only
-  report that or refuse the whole comparison. A gap in the data is always reported and never refused,
-  since the oldest items of any history have nothing before them.
-- **Where is the cutoff when one unfinished period is paired with several?** Each is cut by itself, so
-  three days of week 52 are compared with three days of week 52 and three of week 53. That keeps the
-  proportion that the finished weeks will have. The alternative is to run them end to end, so that
-  with `:same_time` only the first three days of week 52 would count.
-- **Should a series that has nothing in the current period be reported?** It gets no pair, since the
-  spec pairs items. So a total of the counterparts leaves out a store that has closed, or has sold
-  nothing yet this month. The alternative is a pair that says that the current side is missing.
-- **Should `:refuse` apply to items that are only there as history?** It does, since they get pairs
-  too. So `no_period: :refuse` refuses 2025's days against 2024's, because February 29, 2024 has no
-  counterpart. The alternative is for the caller to say which periods it wants pairs for.
-- **Is an earlier period with only some of its data missing?** One item makes it present, so a store
-  that opened on March 30 has a March to compare with. The alternative is for the caller to say which
-  periods are complete.
+None.
 
 ## Rules that must always hold
 1. My figure is only ever compared with the same series, in the period that my calendar and my policy
@@ -28,10 +11,22 @@
 3. Shuffling my input changes no pairing.
 4. An unfinished period is never compared with anything beyond the matching cutoff, and nothing within
    that cutoff is left out.
-5. Each of my items up to the cutoff gets exactly one answer.
+5. When I ask for pairs, each of my items up to the cutoff gets exactly one answer.
 6. Where there's no counterpart or several, the policy that I stated decides, and nothing is guessed.
+7. When I total a span, each item in it, and each in a chosen earlier period, counts exactly once on
+   its side, under one kind. If it's beyond its cutoff, it counts nowhere.
+8. Like-for-like totals cover the same series and corresponding periods on both sides, and nothing
+   missing ever passes for zero.
+9. Shuffling my items or my span changes no line, total or refusal.
 
 ## Other rules
+### In every comparison
+- The caller chooses the same time or the same share, and there's no default.
+- Where the step gives no period, a policy only reports or refuses. A gap in the data is always
+  reported, and never refused.
+- Several earlier periods are each cut by themselves.
+- One item makes a period present.
+- A finished period meets all of a longer one.
 - A period that a step names twice counts once.
 - An item at exactly the cutoff is within it.
 - With `:same_time`, the matching cutoff stops at the end of a shorter period, so 30 days of March are
@@ -41,6 +36,25 @@
 - Of several absent periods, the oldest is named, and one with no items at all comes before one with
   none by the cutoff.
 - Items in periods after the cutoff's are ignored, and aren't checked.
+- `several_items: :refuse` overlooks an item beyond the cutoff in the cutoff's own period, but not one
+  beyond the matching cutoff in an earlier period.
+
+### In pairs
+- A series with no current item gets no pair.
+- The policy applies to history too, so `no_period: :refuse` refuses any input with a February 29 in it
+  when the step is the same date last year.
 - A refusal is the same however the input is ordered. If several are due, a cutoff outside its period
   comes first, and then an item outside its period. Otherwise the first series and period at fault is
   named, for several items, a step that doesn't go back, or no period or several, in that order.
+
+### In a span
+- Calling a period incomplete only moves a line out of like for like. A current-only or earlier-only
+  line keeps its kind.
+- Periods that the policy reports as ambiguous, or passes over, aren't chosen. So their items aren't
+  checked, and two periods of the span may share them.
+- The cutoff is checked even if its period isn't in the span.
+- A sum that isn't reported may be of any size, such as that of one of several periods taken together.
+- If several refusals are due, they come in this order: a cutoff outside its period, the oldest period
+  whose step is refused, a period chosen twice, an item outside its period, several items, and a sum
+  that's too large. The steps come before the items because they decide which items are checked. Of
+  several items at fault, the first series and period is named.
