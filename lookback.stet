@@ -224,7 +224,6 @@ fn sorted_entries<K: Key + Ordered + Copy, V: Copy>(map: Map<K, V>) -> List<MapE
   map.entry_list().sorted_by(entry => entry.key)
 }
 
-// Applies the policy to the periods that the calendar gave for `period`.
 fn find_counterpart<Item: Copy, Series: Key + Copy + Owned, Period: Key + Ordered + Shown + Copy + Owned>(
   groups: Map<(Series, Period), List<Item>>,
   series: Series,
@@ -240,6 +239,26 @@ fn find_counterpart<Item: Copy, Series: Key + Copy + Owned, Period: Key + Ordere
     has_groups_before_gap(result, groups, series, candidates, policy)
   }
 
+  match take choose_periods(period, candidates, policy) {
+    :chosen(periods) => look_up(groups, series, periods)
+    :no_period => :missing(:no_period)
+    :ambiguous(periods) => :ambiguous(periods)
+  }
+}
+
+// What the calendar and the policy give a period to compare with, whatever items there are.
+type Choice<Period> = chosen(List<Period>) | no_period | ambiguous(List<Period>)
+
+// Applies the policy to the periods that the calendar gave for `period`.
+fn choose_periods<Period: Ordered + Shown + Copy + Owned>(
+  period: Period,
+  candidates: [Period],
+  policy: Policy,
+) -> Choice<Period> fails Refusal {
+  claim fails == is_step_refused(period, candidates, policy)
+  claim if fails refusal { is_step_fault(refusal, period, candidates, policy) }
+  claim if succeeds { is_choice_of(result, candidates, policy) }
+
   // A period that's compared with itself would show no change, and look like a real answer.
   if candidates.any(candidate => candidate >= period) { fail :not_earlier("{period}") }
 
@@ -248,16 +267,16 @@ fn find_counterpart<Item: Copy, Series: Key + Copy + Owned, Period: Key + Ordere
   proof ends_are_chosen(earlier, candidates, policy)
   match earlier.size {
     0 => match policy.no_period {
-      :report => :missing(:no_period)
+      :report => :no_period
       :refuse => fail :no_period("{period}")
     }
-    1 => look_up(groups, series, earlier)
+    1 => :chosen(earlier)
     else => match policy.several_periods {
       :report => :ambiguous(earlier)
       :refuse => fail :several_periods("{period}")
-      :earliest => look_up(groups, series, earlier[..1])
-      :latest => look_up(groups, series, earlier[earlier.size - 1..])
-      :together => look_up(groups, series, earlier)
+      :earliest => :chosen(earlier[..1])
+      :latest => :chosen(earlier[earlier.size - 1..])
+      :together => :chosen(earlier)
     }
   }
 }

@@ -114,14 +114,24 @@ pub spec fn follows_policy<Item, Period: Ordered>(
     :missing(:no_period) => candidates.size == 0
     :missing(:no_items(period)) | :missing(:nothing_by_cutoff(period)) =>
       is_chosen(period, candidates, policy)
-    :ambiguous(periods) => policy.several_periods == :report
-      and has_several(candidates)
-      and (every period in periods { candidates.has(period) })
-      and (every period in candidates { periods.has(period) })
-      and every j in 0..periods.size {
-        every i in 0..j { periods[i] < periods[j] }
-      }
+    :ambiguous(periods) => are_all_reported(periods, candidates, policy)
   }
+}
+
+// Whether the policy reports several periods, and these are all of them, each once and oldest
+// first.
+pub spec fn are_all_reported<Period: Ordered>(
+  periods: [Period],
+  candidates: [Period],
+  policy: Policy,
+) -> Bool {
+  policy.several_periods == :report
+    and has_several(candidates)
+    and (every period in periods { candidates.has(period) })
+    and (every period in candidates { periods.has(period) })
+    and every j in 0..periods.size {
+      every i in 0..j { periods[i] < periods[j] }
+    }
 }
 
 // Whether these are all of the periods that the policy picks, each once and oldest first.

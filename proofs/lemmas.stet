@@ -71,6 +71,18 @@ spec fn is_paired<Item, Series: Key, Period: Key + Ordered>(
     and has_groups_before_gap(pair.counterpart, groups, pair.series, candidates, policy)
 }
 
+spec fn is_choice_of<Period: Ordered>(
+  choice: Choice<Period>,
+  candidates: [Period],
+  policy: Policy,
+) -> Bool {
+  match choice {
+    :chosen(periods) => periods.size > 0 and are_all_chosen(periods, candidates, policy)
+    :no_period => candidates.size == 0
+    :ambiguous(periods) => are_all_reported(periods, candidates, policy)
+  }
+}
+
 // `earlier` is the candidates in order, without repeats.
 proof fn ends_are_chosen<Period: Ordered>(earlier: [Period], candidates: [Period], policy: Policy) {
   require every period in earlier { candidates.has(period) }
