@@ -8,7 +8,7 @@ pub module
 
 must not panic
 
-part proofs/lemmas, rules, to_date
+part proofs/lemmas, rules, span, span/lines, span/plan, span/totals, to_date
 
 // What to do where the match isn't one to one. There are no defaults, since each is a decision
 // about what the figures mean.
@@ -77,6 +77,10 @@ pub type Refusal =
   | cutoff_outside(Text)
   // The same is true of an item's.
   | item_outside(Text, Text)
+  // Only a span is refused for these two. Two of its periods chose this earlier one.
+  | chosen_twice(Text)
+  // A sum that the report would give doesn't fit in an Int.
+  | sum_too_large
 
 pub Refusal is Shown {
   fn text(self) -> Text {
@@ -87,6 +91,8 @@ pub Refusal is Shown {
       :not_earlier(period) => "stepping back from {period} gave a period that isn't earlier"
       :cutoff_outside(period) => "the cutoff's elapsed time is outside {period}"
       :item_outside(series, period) => "{series} has an item whose elapsed time is outside {period}"
+      :chosen_twice(period) => "several periods of the span are compared with {period}"
+      :sum_too_large => "a sum is too large to report"
     }
   }
 }

@@ -141,4 +141,6 @@ test message {
   :not_earlier("2501")            => "stepping back from 2501 gave a period that isn't earlier"
   :cutoff_outside("2502")         => "the cutoff's elapsed time is outside 2502"
   :item_outside("north", "2502")  => "north has an item whose elapsed time is outside 2502"
+  :chosen_twice("2552")           => "several periods of the span are compared with 2552"
+  :sum_too_large                  => "a sum is too large to report"
 }

@@ -64,6 +64,7 @@ pub spec fn is_step_fault<Period: Ordered + Shown>(
     :several_periods(named) =>
       named == "{period}" and policy.several_periods == :refuse and has_several(candidates)
     :several_items(_, _) | :cutoff_outside(_) | :item_outside(_, _) => false
+    :chosen_twice(_) | :sum_too_large => false
   }
 }
 
@@ -309,5 +310,6 @@ pub spec fn names_stray_time<Item, Series: Shown, Period: Ordered + Shown>(
         and not (0 <= elapsed_at(item) <= length_of(period))
     }
     :no_period(_) | :several_periods(_) | :several_items(_, _) | :not_earlier(_) => false
+    :chosen_twice(_) | :sum_too_large => false
   }
 }

@@ -240,6 +240,7 @@ fn kinds_of_answer(call: Call) -> List<Text> {
         :not_earlier(_) => "refused: not earlier"
         :cutoff_outside(_) => "refused: cutoff outside"
         :item_outside(_, _) => "refused: item outside"
+        :chosen_twice(_) | :sum_too_large => panic("only a span is refused for that")
       },
     ]
   }

@@ -1,0 +1,79 @@
+// Totals a span of periods against the earlier ones, overall and like for like.
+//
+// The calendar alone decides which periods take part (span/plan). Each of their items is then
+// entered on its sides, and the entries make the lines (span/lines).
+
+part of lookback
+
+pub data Report<Series, Period> {
+  // Sorted by series and then by period.
+  lines: List<Line<Series, Period>>,
+}
+
+// What one series has in one period of the span, and in the periods that it's compared with.
+pub data Line<Series, Period> {
+  series: Series,
+  period: Period,
+  kind: Kind,
+  // The sum of the current items, or none if there aren't any.
+  current: Int?,
+  counterpart: CounterpartSum<Period>,
+}
+
+pub type CounterpartSum<Period> =
+  // The earlier periods, oldest first, and the sum of their items.
+  | found(List<Period>, Int)
+  | missing(Gap<Period>)
+  // The calendar gave these periods, and the policy is to report that.
+  | ambiguous(List<Period>)
+
+pub type Kind =
+  // There are current items and a counterpart, and the caller calls none of their periods
+  // incomplete.
+  | like_for_like
+  // There are no earlier items.
+  | current_only
+  // There's a counterpart, but no current items.
+  | earlier_only
+  // Only some of the earlier periods have items, or the caller's word is all that keeps the line
+  // from being like for like.
+  | incomplete
+
+// Returns a line for each period of the span and each series that has an item on either side. The
+// span may be in any order, and may repeat a period. `is_incomplete` says whether some of a series'
+// data for a period is lacking, as for the month in which a store opened.
+pub fn compare_span<Item: Copy, Series: Key + Ordered + Shown + Copy + Owned, Period: Key + Ordered + Shown + Copy + Owned>(
+  items: [Item],
+  key_of: pure fn(Item) -> (Series, Period),
+  step_back: fn(Period) -> List<Period>,
+  policy: Policy,
+  span: [Period],
+  amount_of: pure fn(Item) -> Int,
+  is_incomplete: pure fn(Series, Period) -> Bool,
+) -> Report<Series, Period> fails Refusal {
+  plan = plan_span(span, step_back, policy)
+  check_several_items(items, key_of, plan, policy)
+  entries = enter_items(items, key_of, amount_of, plan)
+  make_report(entries, plan, is_incomplete)
+}
+
+fn check_several_items<Item: Copy, Series: Key + Ordered + Shown + Copy + Owned, Period: Key + Ordered + Shown + Copy + Owned>(
+  items: [Item],
+  key_of: fn(Item) -> (Series, Period),
+  plan: Plan<Period>,
+  policy: Policy,
+) fails Refusal {
+  if policy.several_items == :together { return }
+
+  groups = group_items(items, key_of)
+  crowded = groups.keys().filter(key => plan.includes(key.1) and groups[key].size > 1)
+  if crowded.min() is some((series, period)) { fail :several_items("{series}", "{period}") }
+}
+
+fn make_report<Series: Key + Ordered + Copy + Owned, Period: Key + Ordered + Copy + Owned>(
+  entries: [Entry<Series, Period>],
+  plan: Plan<Period>,
+  is_incomplete: fn(Series, Period) -> Bool,
+) -> Report<Series, Period> fails Refusal {
+  Report { lines: make_lines(entries, plan, is_incomplete) }
+}

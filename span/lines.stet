@@ -1,0 +1,114 @@
+// Enters each item on the sides that it counts on, and makes a line of each series' entries for a
+// period.
+
+part of lookback
+
+// An item on one side of a line. One whose period is both in the span and chosen has two entries.
+data Entry<Series, Period> {
+  series: Series,
+  // The line's period, which is in the span.
+  period: Period,
+  side: Side,
+  // The item's own period.
+  source: Period,
+  amount: Int,
+}
+
+type Side = current | earlier
+
+fn enter_items<Item, Series: Copy + Owned, Period: Key + Copy + Owned>(
+  items: [Item],
+  key_of: fn(Item) -> (Series, Period),
+  amount_of: fn(Item) -> Int,
+  plan: Plan<Period>,
+) -> List<Entry<Series, Period>> {
+  var entries = List<Entry<Series, Period>>()
+  for item in items {
+    (series, source) = key_of(item)
+    if plan.choices.has(source) {
+      entries.push(Entry {
+        series,
+        period: source,
+        side: :current,
+        source,
+        amount: amount_of(item),
+      })
+    }
+
+    if plan.choosers.get(source) is some(period) {
+      entries.push(Entry { series, period, side: :earlier, source, amount: amount_of(item) })
+    }
+  }
+
+  entries
+}
+
+fn make_lines<Series: Key + Ordered + Copy + Owned, Period: Key + Ordered + Copy + Owned>(
+  entries: [Entry<Series, Period>],
+  plan: Plan<Period>,
+  is_incomplete: fn(Series, Period) -> Bool,
+) -> List<Line<Series, Period>> fails Refusal {
+  groups = entries.group_by(entry => (entry.series, entry.period))
+  groups.keys()
+    .sorted()
+    .map(key => make_line(key.0, key.1, groups[key], plan.choices[key.1], is_incomplete))
+}
+
+fn make_line<Series: Copy + Owned, Period: Key + Copy + Owned>(
+  series: Series,
+  period: Period,
+  entries: [Entry<Series, Period>],
+  choice: Choice<Period>,
+  is_incomplete: fn(Series, Period) -> Bool,
+) -> Line<Series, Period> fails Refusal {
+  current = total_where(entries, entry => entry.side == :current, entry => entry.amount)
+  counterpart = sum_counterpart(entries, choice)
+  kind: Kind = match counterpart {
+    :found(_, _) if current is none => :earlier_only
+    :found(periods, _) => {
+      is_lacking =
+        is_incomplete(series, period) or periods.any(earlier => is_incomplete(series, earlier))
+      if is_lacking { :incomplete } else { :like_for_like }
+    }
+    :missing(_) | :ambiguous(_) => if entries.any(entry => entry.side == :earlier) {
+      :incomplete
+    } else {
+      :current_only
+    }
+  }
+
+  Line { series, period, kind, current, counterpart }
+}
+
+// Every chosen period has to have items, since leaving one out would count it as zero.
+fn sum_counterpart<Series, Period: Key + Copy + Owned>(
+  entries: [Entry<Series, Period>],
+  choice: Choice<Period>,
+) -> CounterpartSum<Period> fails Refusal {
+  match choice {
+    :no_period => :missing(:no_period)
+    :ambiguous(periods) => :ambiguous(periods)
+    :chosen(periods) => {
+      if first_absent(periods, entries, entry => entry.side == :earlier) is some(absent) {
+        return :missing(:no_items(absent))
+      }
+
+      :found(periods, sum_where(entries, entry => entry.side == :earlier, entry => entry.amount))
+    }
+  }
+}
+
+// Returns the first of the periods that no wanted entry comes from. Its time depends on the number
+// of entries, and not of periods, since every series asks about the same periods.
+fn first_absent<Series, Period: Key + Copy + Owned>(
+  periods: [Period],
+  entries: [Entry<Series, Period>],
+  is_wanted: fn(Entry<Series, Period>) -> Bool,
+) -> Period? {
+  var present = Set<Period>()
+  for entry in entries {
+    if is_wanted(entry) { present.add(entry.source) }
+  }
+
+  periods.first_where(period => not present.has(period))
+}

@@ -1,0 +1,167 @@
+import lookback { Line, Policy, Report, SeveralPeriods }
+import time { Date, YearMonth }
+import lookback/calendars { Week }
+
+data Sale<Period> { store: Text, period: Period, amount: Int }
+
+fn sale<Period>(store: Str, take period: Period, amount: Int) -> Sale<Period> {
+  Sale { store, period, amount }
+}
+
+fn month(year: Int, number: Int) -> YearMonth { YearMonth { year, month: number } }
+
+fn week(year: Int, number: Int) -> Week { Week.of(year, number) else panic("no such week") }
+
+const reporting = Policy { no_period: :report, several_periods: :report, several_items: :together }
+
+fn choosing(several_periods: SeveralPeriods) -> Policy { Policy { ..reporting, several_periods } }
+
+fn report_on<Period: Key + Ordered + Shown + Copy + Owned>(
+  sales: [Sale<Period>],
+  span: [Period],
+  step_back: fn(Period) -> List<Period>,
+  policy: Policy = reporting,
+) -> Report<Text, Period> {
+  lookback.compare_span(
+    sales,
+    sale => (sale.store, sale.period),
+    step_back,
+    policy,
+    span,
+    sale => sale.amount,
+    (_, _) => false,
+  )
+}
+
+fn extra_week_sales() -> List<Sale<Week>> {
+  [
+    sale("Quay", week(2027, 52), 900),
+    sale("Quay", week(2026, 52), 700),
+    sale("Quay", week(2026, 53), 300),
+    sale("Dock", week(2027, 52), 600),
+    sale("Dock", week(2026, 52), 500),
+    sale("Mill", week(2026, 53), 400),
+  ]
+}
+
+fn extra_week_report(several_periods: SeveralPeriods) -> Report<Text, Week> {
+  policy = choosing(several_periods)
+  report_on(extra_week_sales(), [week(2027, 52)], calendars.same_week_with_extra, policy)
+}
+
+test "weeks taken together are a counterpart only if both have items" {
+  report = extra_week_report(:together)
+  expect report.lines.map(line => (line.series, line.kind, line.current, line.counterpart)) == [
+    ("Dock", :incomplete, 600, :missing(:no_items(week(2026, 53)))),
+    ("Mill", :incomplete, none, :missing(:no_items(week(2026, 52)))),
+    ("Quay", :like_for_like, 900, :found([week(2026, 52), week(2026, 53)], 1000)),
+  ]
+}
+
+test "a week that the policy passes over makes no line" {
+  report = extra_week_report(:earliest)
+  expect report.lines.map(line => (line.series, line.kind, line.counterpart)) == [
+    ("Dock", :like_for_like, :found([week(2026, 52)], 500)),
+    ("Quay", :like_for_like, :found([week(2026, 52)], 700)),
+  ]
+}
+
+test "where several weeks are reported, a line is ambiguous and current only" {
+  report = extra_week_report(:report)
+  expect report.lines.map(line => (line.series, line.kind, line.counterpart)) == [
+    ("Dock", :current_only, :ambiguous([week(2026, 52), week(2026, 53)])),
+    ("Quay", :current_only, :ambiguous([week(2026, 52), week(2026, 53)])),
+  ]
+}
+
+test "calling any of a line's periods incomplete keeps it from being like for like" {
+  lacking = each(week(2027, 52), week(2026, 52), week(2026, 53), week(2026, 51))
+  report = lookback.compare_span(
+    extra_week_sales(),
+    sale => (sale.store, sale.period),
+    calendars.same_week_with_extra,
+    choosing(:together),
+    [week(2027, 52)],
+    sale => sale.amount,
+    (store, period) => store == "Quay" and period == lacking,
+  )
+
+  expect report.lines[2].kind == if lacking.number == 51 { :like_for_like } else { :incomplete }
+}
+
+fn date(year: Int, number: Int, day: Int) -> Date { Date { year, month: number, day } }
+
+test "the policy applies to each period of the span, with items or without, and to no other" {
+  policy = Policy { ..reporting, no_period: :refuse }
+  span = [date(2025, 2, 28), date(2025, 3, 1)].list()
+  sales = date(2024, 2, 28).through(date(2024, 3, 1)).map(day => sale("Quay", day, 100))
+    + span.map(day => sale("Quay", day, 110))
+
+  report = report_on(sales, span, calendars.same_date_last_year, policy)
+  expect report.lines.map(line => line.kind) == [:like_for_like, :like_for_like]
+
+  with_leap_day = span + [date(2024, 2, 29)]
+  expect report_on(
+    sales[..each(0, 5)],
+    with_leap_day,
+    calendars.same_date_last_year,
+    policy,
+  ) fails :no_period("2024-02-29")
+}
+
+test "an earlier week can't be chosen twice, but a week of the span can be named twice" {
+  sales = [sale("Quay", week(2025, 52), 10), sale("Quay", week(2026, 52), 20)]
+  expect report_on(sales, [week(2026, 52), week(2026, 53)], _ => [
+    week(2025, 52),
+  ]) fails :chosen_twice("2025-W52")
+
+  once = report_on(sales, [week(2026, 52)], _ => [week(2025, 52)])
+  expect once.lines.size == 1
+  expect report_on(sales, [week(2026, 52), week(2026, 52)], _ => [week(2025, 52)]) == once
+}
+
+test "of the periods that are chosen twice, the oldest is named" {
+  expect report_on(List<Sale<Int>>(), [5, 6, 7, 8], period => [
+    if period < 7 { 2 } else { 1 },
+  ]) fails :chosen_twice("1")
+}
+
+test "a month that's both in the span and chosen counts once on each side" {
+  (january, february, march) = (month(2027, 1), month(2027, 2), month(2027, 3))
+  sales = [sale("Quay", january, 10), sale("Quay", february, 20), sale("Quay", march, 40)]
+  report = report_on(sales, [march, february], calendars.previous_month)
+  expect report.lines.map(line => (line.period, line.current, line.counterpart))
+    == [(february, 20, :found([january], 10)), (march, 40, :found([february], 20))]
+}
+
+test "a sum is exact in any order, and is refused if it's too large" {
+  (limit, beyond) = each((Int.max_value(), 1), (Int.min_value(), -1))
+  var sales = [sale("Quay", 1, limit)].list()
+  sales.insert(each(0..2), sale("Quay", 1, beyond))
+  expect report_on(sales, [1], period => [period - 1]) fails :sum_too_large
+  expect report_on(sales, [2], period => [period - 1]) fails :sum_too_large
+
+  sales.insert(each(0..3), sale("Quay", 1, -beyond))
+  lines = report_on(sales, [1, 2], period => [period - 1]).lines
+  expect lines[0].current == limit and lines[1].counterpart == :found([1], limit)
+}
+
+test "several items are refused only in the span and its chosen periods" {
+  policy = Policy { ..reporting, several_items: :refuse }
+  span = [month(2027, 1)]
+  sales = [
+    sale("Quay", month(2027, 1), 120),
+    sale("Quay", month(2026, 1), 100),
+    sale("Quay", month(2026, 7), 1),
+    sale("Quay", month(2026, 7), 2),
+  ].list()
+
+  report = report_on(sales, span, calendars.same_month_last_year, policy)
+  expect report.lines.map(line => line.kind) == [:like_for_like]
+
+  with_mill = sales + [sale("Mill", month(2026, 1), 1), sale("Mill", month(2026, 1), 2)]
+  expect report_on(with_mill, span, calendars.same_month_last_year, policy) fails :several_items(
+    "Mill",
+    "2026-01",
+  )
+}
