@@ -1,13 +1,18 @@
 // Totals a span of periods against the earlier ones, overall and like for like.
 //
 // The calendar alone decides which periods take part (span/plan). Each of their items is then
-// entered on its sides, and the entries make the lines (span/lines).
+// entered on its sides, and the entries make the lines (span/lines) and the totals (span/totals).
 
 part of lookback
 
 pub data Report<Series, Period> {
   // Sorted by series and then by period.
   lines: List<Line<Series, Period>>,
+  // For the whole span.
+  totals: Totals,
+  // For each series and each period that has a line, in order.
+  by_series: List<(Series, Totals)>,
+  by_period: List<(Period, Totals)>,
 }
 
 // What one series has in one period of the span, and in the periods that it's compared with.
@@ -39,9 +44,23 @@ pub type Kind =
   // from being like for like.
   | incomplete
 
-// Returns a line for each period of the span and each series that has an item on either side. The
-// span may be in any order, and may repeat a period. `is_incomplete` says whether some of a series'
-// data for a period is lacking, as for the month in which a store opened.
+// The totals for each kind of line, and for all kinds together.
+pub data Totals {
+  like_for_like: Sums,
+  current_only: Sums,
+  earlier_only: Sums,
+  // Where only some of several earlier periods have items, no line gives their sum. They still
+  // count here, and in `all`.
+  incomplete: Sums,
+  all: Sums,
+}
+
+// A side that has no items is none, and never zero.
+pub data Sums { current: Int?, earlier: Int? }
+
+// Returns a line for each period of the span and each series that has an item on either side, and
+// their totals. The span may be in any order, and may repeat a period. `is_incomplete` says whether
+// some of a series' data for a period is lacking, as for the month in which a store opened.
 pub fn compare_span<Item: Copy, Series: Key + Ordered + Shown + Copy + Owned, Period: Key + Ordered + Shown + Copy + Owned>(
   items: [Item],
   key_of: pure fn(Item) -> (Series, Period),
@@ -75,5 +94,10 @@ fn make_report<Series: Key + Ordered + Copy + Owned, Period: Key + Ordered + Cop
   plan: Plan<Period>,
   is_incomplete: fn(Series, Period) -> Bool,
 ) -> Report<Series, Period> fails Refusal {
-  Report { lines: make_lines(entries, plan, is_incomplete) }
+  lines = make_lines(entries, plan, is_incomplete)
+  postings = post_entries(entries, lines)
+  totals = add_up(postings)
+  by_series = add_up_by(postings, posting => posting.series)
+  by_period = add_up_by(postings, posting => posting.period)
+  Report { lines, totals, by_series, by_period }
 }

@@ -1,4 +1,4 @@
-import lookback { Line, Policy, Report, SeveralPeriods }
+import lookback { Policy, Report, SeveralPeriods, Sums, Totals }
 import time { Date, YearMonth }
 import lookback/calendars { Week }
 
@@ -11,6 +11,8 @@ fn sale<Period>(store: Str, take period: Period, amount: Int) -> Sale<Period> {
 fn month(year: Int, number: Int) -> YearMonth { YearMonth { year, month: number } }
 
 fn week(year: Int, number: Int) -> Week { Week.of(year, number) else panic("no such week") }
+
+fn sums(current: Int?, earlier: Int?) -> Sums { Sums { current, earlier } }
 
 const reporting = Policy { no_period: :report, several_periods: :report, several_items: :together }
 
@@ -56,6 +58,14 @@ test "weeks taken together are a counterpart only if both have items" {
     ("Mill", :incomplete, none, :missing(:no_items(week(2026, 52)))),
     ("Quay", :like_for_like, 900, :found([week(2026, 52), week(2026, 53)], 1000)),
   ]
+
+  expect report.totals == Totals {
+    like_for_like: sums(900, 1000),
+    current_only: sums(none, none),
+    earlier_only: sums(none, none),
+    incomplete: sums(600, 900),
+    all: sums(1500, 1900),
+  }
 }
 
 test "a week that the policy passes over makes no line" {
@@ -64,6 +74,8 @@ test "a week that the policy passes over makes no line" {
     ("Dock", :like_for_like, :found([week(2026, 52)], 500)),
     ("Quay", :like_for_like, :found([week(2026, 52)], 700)),
   ]
+
+  expect report.totals.like_for_like == sums(1500, 1200)
 }
 
 test "where several weeks are reported, a line is ambiguous and current only" {
@@ -72,6 +84,8 @@ test "where several weeks are reported, a line is ambiguous and current only" {
     ("Dock", :current_only, :ambiguous([week(2026, 52), week(2026, 53)])),
     ("Quay", :current_only, :ambiguous([week(2026, 52), week(2026, 53)])),
   ]
+
+  expect report.totals.current_only == sums(1500, none)
 }
 
 test "calling any of a line's periods incomplete keeps it from being like for like" {
@@ -99,6 +113,7 @@ test "the policy applies to each period of the span, with items or without, and 
 
   report = report_on(sales, span, calendars.same_date_last_year, policy)
   expect report.lines.map(line => line.kind) == [:like_for_like, :like_for_like]
+  expect report.totals.like_for_like == sums(220, 200) and report.totals.all == sums(220, 200)
 
   with_leap_day = span + [date(2024, 2, 29)]
   expect report_on(
@@ -132,6 +147,7 @@ test "a month that's both in the span and chosen counts once on each side" {
   report = report_on(sales, [march, february], calendars.previous_month)
   expect report.lines.map(line => (line.period, line.current, line.counterpart))
     == [(february, 20, :found([january], 10)), (march, 40, :found([february], 20))]
+  expect report.totals.like_for_like == sums(60, 30)
 }
 
 test "a sum is exact in any order, and is refused if it's too large" {
@@ -158,10 +174,48 @@ test "several items are refused only in the span and its chosen periods" {
 
   report = report_on(sales, span, calendars.same_month_last_year, policy)
   expect report.lines.map(line => line.kind) == [:like_for_like]
+  expect report.totals.like_for_like == sums(120, 100)
 
   with_mill = sales + [sale("Mill", month(2026, 1), 1), sale("Mill", month(2026, 1), 2)]
   expect report_on(with_mill, span, calendars.same_month_last_year, policy) fails :several_items(
     "Mill",
     "2026-01",
   )
+}
+
+test "each series and each period that has a line has its totals, in order" {
+  sales = [sale("Quay", 13, 8), sale("Quay", 11, 4), sale("Quay", 1, 2), sale("Mill", 3, 1)]
+  report = report_on(sales, [13, 12, 11], period => [period - 10])
+  expect report.by_series.map(((store, totals)) => (store, totals.like_for_like, totals.all))
+    == [("Mill", sums(none, none), sums(none, 1)), ("Quay", sums(4, 2), sums(12, 2))]
+  expect report.by_period.map(((period, totals)) => (period, totals.like_for_like, totals.all))
+    == [(11, sums(4, 2), sums(4, 2)), (13, sums(none, none), sums(8, 1))]
+}
+
+test "any one total that's too large is refused, though every line fits" {
+  most = Int.max_value()
+  sales: List<Sale<Int>> = each(
+    // For one series, for one period, for one kind, for all kinds, and for the whole span.
+    [sale("Quay", 11, most), sale("Quay", 12, 1), sale("Mill", 12, -1)],
+    [sale("Quay", 11, most), sale("Mill", 11, 1), sale("Mill", 12, -1)],
+    [sale("Quay", 11, most), sale("Mill", 11, 1), sale("Dock", 11, -1), sale("Dock", 1, 0)],
+    [sale("Quay", 11, most), sale("Dock", 11, 1), sale("Dock", 1, 0)],
+    [sale("Quay", 1, most), sale("Mill", 2, 1)],
+  )
+
+  expect report_on(sales, [11, 12], period => [period - 10]) fails :sum_too_large
+}
+
+test "a sum that isn't reported may be of any size" {
+  // Periods 3 and 6 have no items, so no line has a sum. Each line's would be too large.
+  most = Int.max_value()
+  sales = [1, 2].flat_map(period => [
+    sale("Quay", period, most),
+    sale("Mill", period, -most),
+    sale("Quay", period + 3, -most),
+    sale("Mill", period + 3, most),
+  ])
+
+  report = report_on(sales, [11, 14], n => [n - 10, n - 9, n - 8], choosing(:together))
+  expect report.totals.incomplete == sums(none, 0)
 }
