@@ -72,7 +72,43 @@ pub fn compare_span<Item: Copy, Series: Key + Ordered + Shown + Copy + Owned, Pe
 ) -> Report<Series, Period> fails Refusal {
   plan = plan_span(span, step_back, policy)
   check_several_items(items, key_of, plan, policy)
-  entries = enter_items(items, key_of, amount_of, plan)
+  entries = enter_items(items, key_of, amount_of, plan, (_, _) => true)
+  make_report(entries, plan, is_incomplete)
+}
+
+// Like `compare_span`, but as things stood at the cutoff, which cuts both sides as it does in
+// `compare_to_date`. Periods of the span after the cutoff's are ignored.
+pub fn compare_span_to_date<Item: Copy, Series: Key + Ordered + Shown + Copy + Owned, Period: Key + Ordered + Shown + Copy + Owned>(
+  items: [Item],
+  key_of: pure fn(Item) -> (Series, Period),
+  step_back: fn(Period) -> List<Period>,
+  policy: Policy,
+  cutoff: Cutoff<Period>,
+  elapsed_at: pure fn(Item) -> Int,
+  length_of: pure fn(Period) -> Size,
+  span: [Period],
+  amount_of: pure fn(Item) -> Int,
+  is_incomplete: pure fn(Series, Period) -> Bool,
+) -> Report<Series, Period> fails Refusal {
+  length = length_of(cutoff.period)
+  if not (0 <= cutoff.elapsed <= length) { fail :cutoff_outside("{cutoff.period}") }
+
+  plan = plan_span(span.filter(period => period <= cutoff.period), step_back, policy)
+  check_item_times(
+    items.filter(item => plan.includes(key_of(item).1)),
+    key_of,
+    cutoff,
+    elapsed_at,
+    length_of,
+  )
+
+  so_far = items.filter(item => cutoff.covers(key_of(item).1, elapsed_at(item)))
+  check_several_items(so_far, key_of, plan, policy)
+  entries = enter_items(so_far, key_of, amount_of, plan, (item, period) => {
+    if period != cutoff.period or cutoff.elapsed == length { return true }
+    elapsed_at(item) <= cutoff.matching(length, key_of(item).1, length_of)
+  })
+
   make_report(entries, plan, is_incomplete)
 }
 

@@ -14,13 +14,22 @@ data Entry<Series, Period> {
   amount: Int,
 }
 
-type Side = current | earlier
+type Side =
+  | current
+  | earlier
+  // An earlier item beyond the matching cutoff. It counts nowhere, and only explains a gap.
+  | beyond_cutoff
 
+fn Entry.counts(self) -> Bool { @side != :beyond_cutoff }
+
+// `is_within` says whether an earlier item is within the matching cutoff of the period that chose
+// it.
 fn enter_items<Item, Series: Copy + Owned, Period: Key + Copy + Owned>(
   items: [Item],
   key_of: fn(Item) -> (Series, Period),
   amount_of: fn(Item) -> Int,
   plan: Plan<Period>,
+  is_within: fn(Item, Period) -> Bool,
 ) -> List<Entry<Series, Period>> {
   var entries = List<Entry<Series, Period>>()
   for item in items {
@@ -36,7 +45,8 @@ fn enter_items<Item, Series: Copy + Owned, Period: Key + Copy + Owned>(
     }
 
     if plan.choosers.get(source) is some(period) {
-      entries.push(Entry { series, period, side: :earlier, source, amount: amount_of(item) })
+      side: Side = if is_within(item, period) { :earlier } else { :beyond_cutoff }
+      entries.push(Entry { series, period, side, source, amount: amount_of(item) })
     }
   }
 
@@ -49,9 +59,8 @@ fn make_lines<Series: Key + Ordered + Copy + Owned, Period: Key + Ordered + Copy
   is_incomplete: fn(Series, Period) -> Bool,
 ) -> List<Line<Series, Period>> fails Refusal {
   groups = entries.group_by(entry => (entry.series, entry.period))
-  groups.keys()
-    .sorted()
-    .map(key => make_line(key.0, key.1, groups[key], plan.choices[key.1], is_incomplete))
+  keys = groups.keys().filter(key => groups[key].any(entry => entry.counts())).sorted()
+  keys.map(key => make_line(key.0, key.1, groups[key], plan.choices[key.1], is_incomplete))
 }
 
 fn make_line<Series: Copy + Owned, Period: Key + Copy + Owned>(
@@ -89,8 +98,12 @@ fn sum_counterpart<Series, Period: Key + Copy + Owned>(
     :no_period => :missing(:no_period)
     :ambiguous(periods) => :ambiguous(periods)
     :chosen(periods) => {
-      if first_absent(periods, entries, entry => entry.side == :earlier) is some(absent) {
+      if first_absent(periods, entries, entry => entry.side != :current) is some(absent) {
         return :missing(:no_items(absent))
+      }
+
+      if first_absent(periods, entries, entry => entry.side == :earlier) is some(late) {
+        return :missing(:nothing_by_cutoff(late))
       }
 
       :found(periods, sum_where(entries, entry => entry.side == :earlier, entry => entry.amount))

@@ -3,7 +3,7 @@
 
 part of lookback
 
-// An entry, under the kind of its line.
+// An entry that counts, under the kind of its line.
 data Posting<Series, Period> { series: Series, period: Period, kind: Kind, side: Side, amount: Int }
 
 fn post_entries<Series: Key + Copy + Owned, Period: Key + Copy + Owned>(
@@ -11,7 +11,7 @@ fn post_entries<Series: Key + Copy + Owned, Period: Key + Copy + Owned>(
   lines: [Line<Series, Period>],
 ) -> List<Posting<Series, Period>> {
   kinds = Map.of(lines, line => ((line.series, line.period), line.kind))
-  entries.map(entry => {
+  entries.filter(entry => entry.counts()).map(entry => {
     Entry { series, period, side, amount, .. } = entry
     Posting { series, period, kind: kinds[(series, period)], side, amount }
   })
