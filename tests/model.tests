@@ -6,21 +6,21 @@ import lookback {
 }
 import random
 
-type Period = Int where 0 <= it <= 4
-type Length = Int where 0 <= it <= 9
+pub type Period = Int where 0 <= it <= 4
+pub type Length = Int where 0 <= it <= 9
 
 // How far back each earlier period is. They may repeat, or be out of order.
-type Step = one(Period) | two(Period, Period) | three(Period, Period, Period) | nothing
+pub type Step = one(Period) | two(Period, Period) | three(Period, Period, Period) | nothing
 
 // A caller's mistake: stepping back from `period` also gives that period, or the next.
-data WrongStep { period: Period, is_ahead: Bool, is_first: Bool }
+pub data WrongStep { period: Period, is_ahead: Bool, is_first: Bool }
 
-data Calendar { steps: [Step; 5], lengths: [Length; 5], wrong_step: WrongStep? }
-data Row { series: Int, period: Int, elapsed: Int, id: Int }
+pub data Calendar { steps: [Step; 5], lengths: [Length; 5], wrong_step: WrongStep? }
+pub data Row { series: Int, period: Int, elapsed: Int, id: Int }
 
 type Pairs = List<Pair<Row, Int, Int>>
 
-fn Calendar.step_back(self, period: Int) -> List<Int> {
+pub fn Calendar.step_back(self, period: Int) -> List<Int> {
   distances: List<Int> = match @steps[period] {
     :one(a) => [a]
     :two(a, b) => [a, b]
@@ -72,7 +72,7 @@ fn actual(rows: [Row], calendar: Calendar, policy: Policy, cutoff: Cutoff<Int>?)
   )
 }
 
-fn key_of(row: Row) -> (Int, Int) { (row.series, row.period) }
+pub fn key_of(row: Row) -> (Int, Int) { (row.series, row.period) }
 
 // Fails with the first refusal that's due, in the order that NOTES.md gives.
 fn model(rows: [Row], calendar: Calendar, policy: Policy, cutoff: Cutoff<Int>?) -> Pairs {
@@ -102,7 +102,7 @@ fn model(rows: [Row], calendar: Calendar, policy: Policy, cutoff: Cutoff<Int>?) 
   pairs
 }
 
-fn model_check_times(rows: [Row], calendar: Calendar, now: Cutoff<Int>) {
+pub fn model_check_times(rows: [Row], calendar: Calendar, now: Cutoff<Int>) {
   if now.elapsed < 0 or now.elapsed > calendar.lengths[now.period] {
     fail Refusal.cutoff_outside("{now.period}")
   }
@@ -118,7 +118,7 @@ fn model_check_times(rows: [Row], calendar: Calendar, now: Cutoff<Int>) {
   }
 }
 
-fn model_counterpart(
+pub fn model_counterpart(
   rows: [Row],
   period: Int,
   calendar: Calendar,
@@ -160,7 +160,7 @@ fn model_counterpart(
 }
 
 // Walks through the earlier period for as long as it isn't ahead of the unfinished one.
-fn model_cutoff(calendar: Calendar, now: Cutoff<Int>, earlier: Int) -> Int {
+pub fn model_cutoff(calendar: Calendar, now: Cutoff<Int>, earlier: Int) -> Int {
   var reached = 0
   for next in 1..=calendar.lengths[earlier] {
     is_ahead = match now.portion {
@@ -185,10 +185,10 @@ fn lenient(policy: Policy) -> Policy {
   Policy { no_period: :report, several_periods, several_items: :together }
 }
 
-data Call { rows: List<Row>, calendar: Calendar, policy: Policy, cutoff: Cutoff<Int>? }
+pub data Call { rows: List<Row>, calendar: Calendar, policy: Policy, cutoff: Cutoff<Int>? }
 
 // A mistake usually ends in a refusal too, so each input is tried without any, and then with some.
-fn draw_calls(
+pub fn draw_calls(
   calendar: Calendar,
   drawn: Policy,
   portion: Portion,
