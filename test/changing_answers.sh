@@ -58,8 +58,26 @@ expect_of_each capture-edited 'calls += 1'
 expect_of_each effect-not-allowed '_ = Clock.now()'
 expect_of_each passes '_ = paris.to_local(Moment.from_ms(0))'
 
-# A step is asked once for each pair, in their order, so it may keep a cache or use a port.
+# A span's functions have to be pure too. Each in turn reads the clock.
+clock='_ = Clock.now()'
+word='(_, _) => false'
+span() { expect "$1" "compare_span(rows, $2, $step, policy, [2], $3, $4)"; }
+span_to_date() {
+  expect "$1" "compare_span_to_date(rows, $2, $step, policy, cutoff, ${5:-_ => 1}, ${6:-_ => 30}, [2], $3, $4)"
+}
+
+for call in span span_to_date; do
+  $call effect-not-allowed "row => { $clock; row }" '_ => 1' "$word"
+  $call effect-not-allowed "$key" "_ => { $clock; 1 }" "$word"
+  $call effect-not-allowed "$key" '_ => 1' "(_, _) => { $clock; false }"
+done
+span_to_date effect-not-allowed "$key" '_ => 1' "$word" "_ => { $clock; 1 }"
+span_to_date effect-not-allowed "$key" '_ => 1' "$word" '_ => 1' "_ => { $clock; 30 }"
+
+# A step is asked once for each pair or period of a span, in their order, so it may keep a cache or
+# use a port.
 step='month => { calls += 1; _ = Clock.now(); [month - 1] }'
 expect_of_key passes "$key"
+for call in span span_to_date; do $call passes "$key" '_ => 1' "$word"; done
 
 exit $status
