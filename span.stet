@@ -73,7 +73,7 @@ pub fn compare_span<Item: Copy, Series: Key + Ordered + Shown + Copy + Owned, Pe
   plan = plan_span(span, step_back, policy)
   check_several_items(items, key_of, plan, policy)
   entries = enter_items(items, key_of, amount_of, plan, (_, _) => true)
-  make_report(entries, plan, is_incomplete)
+  make_report(entries, is_incomplete)
 }
 
 // Like `compare_span`, but as things stood at the cutoff, which cuts both sides as it does in
@@ -109,7 +109,7 @@ pub fn compare_span_to_date<Item: Copy, Series: Key + Ordered + Shown + Copy + O
     elapsed_at(item) <= cutoff.matching(length, key_of(item).1, length_of)
   })
 
-  make_report(entries, plan, is_incomplete)
+  make_report(entries, is_incomplete)
 }
 
 fn check_several_items<Item: Copy, Series: Key + Ordered + Shown + Copy + Owned, Period: Key + Ordered + Shown + Copy + Owned>(
@@ -127,11 +127,9 @@ fn check_several_items<Item: Copy, Series: Key + Ordered + Shown + Copy + Owned,
 
 fn make_report<Series: Key + Ordered + Copy + Owned, Period: Key + Ordered + Copy + Owned>(
   entries: [Entry<Series, Period>],
-  plan: Plan<Period>,
   is_incomplete: fn(Series, Period) -> Bool,
 ) -> Report<Series, Period> fails Refusal {
-  lines = make_lines(entries, plan, is_incomplete)
-  postings = post_entries(entries, lines)
+  (lines, postings) = make_lines(entries, is_incomplete)
   totals = add_up(postings)
   by_series = add_up_by(postings, posting => posting.series)
   by_period = add_up_by(postings, posting => posting.period)

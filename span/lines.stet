@@ -4,10 +4,9 @@
 part of lookback
 
 // An item on one side of a line. One whose period is both in the span and chosen has two entries.
-data Entry<Series, Period> {
+data Entry<Series, Period: Owned> {
   series: Series,
-  // The line's period, which is in the span.
-  period: Period,
+  comparison: Frozen<Comparison<Period>>,
   side: Side,
   // The item's own period.
   source: Period,
@@ -20,6 +19,10 @@ type Side =
   // An earlier item beyond the matching cutoff. It counts nowhere, and only explains a gap.
   | beyond_cutoff
 
+fn Entry.line_key<Series: Copy, Period: Copy + Owned>(self) -> (Series, Period) {
+  (@series, @comparison.period)
+}
+
 fn Entry.counts(self) -> Bool { @side != :beyond_cutoff }
 
 // `is_within` says whether an earlier item is within the matching cutoff of the period that chose
@@ -31,45 +34,48 @@ fn enter_items<Item, Series: Copy + Owned, Period: Key + Copy + Owned>(
   plan: Plan<Period>,
   is_within: fn(Item, Period) -> Bool,
 ) -> List<Entry<Series, Period>> {
-  var entries = List<Entry<Series, Period>>()
-  for item in items {
+  current = items.filter_map(item => {
     (series, source) = key_of(item)
-    if plan.choices.has(source) {
-      entries.push(Entry {
-        series,
-        period: source,
-        side: :current,
-        source,
-        amount: amount_of(item),
-      })
-    }
+    comparison = try plan.current.get(source)
+    some(Entry { series, comparison, side: :current, source, amount: amount_of(item) })
+  })
 
-    if plan.choosers.get(source) is some(period) {
-      side: Side = if is_within(item, period) { :earlier } else { :beyond_cutoff }
-      entries.push(Entry { series, period, side, source, amount: amount_of(item) })
-    }
-  }
+  earlier = items.filter_map(item => {
+    (series, source) = key_of(item)
+    comparison = try plan.earlier.get(source)
+    side: Side = if is_within(item, comparison.period) { :earlier } else { :beyond_cutoff }
+    some(Entry { series, comparison, side, source, amount: amount_of(item) })
+  })
 
-  entries
+  current + earlier
 }
 
+// Returns the lines in order, and a posting for each entry that counts.
 fn make_lines<Series: Key + Ordered + Copy + Owned, Period: Key + Ordered + Copy + Owned>(
   entries: [Entry<Series, Period>],
-  plan: Plan<Period>,
   is_incomplete: fn(Series, Period) -> Bool,
-) -> List<Line<Series, Period>> fails Refusal {
-  groups = entries.group_by(entry => (entry.series, entry.period))
-  keys = groups.keys().filter(key => groups[key].any(entry => entry.counts())).sorted()
-  keys.map(key => make_line(key.0, key.1, groups[key], plan.choices[key.1], is_incomplete))
+) -> (List<Line<Series, Period>>, List<Posting<Series, Period>>) fails Refusal {
+  groups = entries.group_by(entry => entry.line_key())
+  keys = groups.keys().sorted()
+  var lines = List<Line<Series, Period>>(), postings = List<Posting<Series, Period>>()
+  for key in keys {
+    own = groups[key]
+    first = own.first_where(entry => entry.counts()) else continue
+    line = make_line(first.series, first.comparison, own, is_incomplete)
+    postings.append(own.filter(entry => entry.counts()).map(entry => entry.posted_as(line.kind)))
+    lines.push(line)
+  }
+
+  (lines, postings)
 }
 
 fn make_line<Series: Copy + Owned, Period: Key + Copy + Owned>(
   series: Series,
-  period: Period,
+  comparison: Comparison<Period>,
   entries: [Entry<Series, Period>],
-  choice: Choice<Period>,
   is_incomplete: fn(Series, Period) -> Bool,
 ) -> Line<Series, Period> fails Refusal {
+  Comparison { period, choice } = comparison
   current = total_where(entries, entry => entry.side == :current, entry => entry.amount)
   counterpart = sum_counterpart(entries, choice)
   kind: Kind = match counterpart {

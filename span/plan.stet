@@ -2,14 +2,17 @@
 
 part of lookback
 
-type Plan<Period: Key> {
-  // What each period of the span is compared with.
-  choices: Map<Period, Choice<Period>>,
-  // For each chosen earlier period, the one period of the span that chose it.
-  choosers: Map<Period, Period>,
+// A period of the span, and what it's compared with.
+data Comparison<Period> { period: Period, choice: Choice<Period> }
+
+// The comparison that a period's items go into on each side. Their entries all share it, since it
+// may name many periods.
+type Plan<Period: Key + Owned> {
+  current: Map<Period, Frozen<Comparison<Period>>>,
+  earlier: Map<Period, Frozen<Comparison<Period>>>,
 }
 
-fn Plan.includes(self, period: Period) -> Bool { @choices.has(period) or @choosers.has(period) }
+fn Plan.includes(self, period: Period) -> Bool { @current.has(period) or @earlier.has(period) }
 
 fn plan_span<Period: Key + Ordered + Shown + Copy + Owned>(
   span: [Period],
@@ -19,23 +22,27 @@ fn plan_span<Period: Key + Ordered + Shown + Copy + Owned>(
   // Going through the periods in order keeps a refusal from depending on the span's order.
   var periods = span.sorted()
   periods.dedup()
-  choices = Map.of(periods, period => (period, choose_periods(period, step_back(period), policy)))
-  choosers = find_choosers(choices)
-  Plan { choices, choosers }
+  current = Map.of(periods, period => {
+    choice = choose_periods(period, step_back(period), policy)
+    (period, Frozen.of(Comparison { period, choice }))
+  })
+
+  earlier = index_by_chosen(current.values())
+  Plan { current, earlier }
 }
 
 // Refuses an earlier period that two periods chose, since its items would count twice.
-fn find_choosers<Period: Key + Ordered + Shown + Copy + Owned>(
-  choices: Map<Period, Choice<Period>>,
-) -> Map<Period, Period> fails Refusal {
-  var choosers = Map<Period, Period>(), repeats = List<Period>()
-  for period, choice in choices {
-    :chosen(chosen) = choice else continue
-    for earlier in chosen {
-      if choosers.has(earlier) { repeats.push(earlier) } else { choosers[earlier] = period }
+fn index_by_chosen<Period: Key + Ordered + Shown + Copy + Owned>(
+  comparisons: [Frozen<Comparison<Period>>],
+) -> Map<Period, Frozen<Comparison<Period>>> fails Refusal {
+  var index = Map<Period, Frozen<Comparison<Period>>>(), repeats = List<Period>()
+  for comparison in comparisons {
+    :chosen(periods) = comparison.choice else continue
+    for period in periods {
+      if index.has(period) { repeats.push(period) } else { index[period] = comparison }
     }
   }
 
   if repeats.min() is some(oldest) { fail :chosen_twice("{oldest}") }
-  choosers
+  index
 }

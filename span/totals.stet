@@ -6,15 +6,11 @@ part of lookback
 // An entry that counts, under the kind of its line.
 data Posting<Series, Period> { series: Series, period: Period, kind: Kind, side: Side, amount: Int }
 
-fn post_entries<Series: Key + Copy + Owned, Period: Key + Copy + Owned>(
-  entries: [Entry<Series, Period>],
-  lines: [Line<Series, Period>],
-) -> List<Posting<Series, Period>> {
-  kinds = Map.of(lines, line => ((line.series, line.period), line.kind))
-  entries.filter(entry => entry.counts()).map(entry => {
-    Entry { series, period, side, amount, .. } = entry
-    Posting { series, period, kind: kinds[(series, period)], side, amount }
-  })
+fn Entry.posted_as<Series: Copy, Period: Copy + Owned>(
+  self,
+  kind: Kind,
+) -> Posting<Series, Period> {
+  Posting { series: @series, period: @comparison.period, kind, side: @side, amount: @amount }
 }
 
 fn add_up_by<Series: Copy, Period: Copy, K: Key + Ordered + Copy + Owned>(

@@ -29,6 +29,21 @@ fn main() {
   )
 
   for pair in pairs { Console.print("{pair.period}") }
+
+  report = lookback.compare_span_to_date(
+    [today],
+    day => (0, day.year_month()),
+    calendars.same_month_last_year,
+    Policy { no_period: :report, several_periods: :report, several_items: :together },
+    Cutoff { period: today.year_month(), elapsed: today.day, portion: :same_time },
+    day => day.day,
+    calendars.days_in_month,
+    [today.year_month()],
+    day => day.year,
+    (_, month) => month.month == 1,
+  )
+
+  for line in report.lines { Console.print("{line.period}") }
 }
 END
 stet prove
