@@ -8,7 +8,15 @@ pub module
 
 must not panic
 
-part proofs/lemmas, rules, span, span/lines, span/plan, span/totals, to_date
+part proofs/lemmas
+part proofs/span
+part rules
+part span
+part span/lines
+part span/plan
+part span/rules
+part span/totals
+part to_date
 
 // What to do where the match isn't one to one. There are no defaults, since each is a decision
 // about what the figures mean.

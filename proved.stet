@@ -1,9 +1,9 @@
 // This file is only here for its proofs. A generic function is proved for the types and functions
 // that it's given, so here the calendar is a table, which can describe any calendar at all.
 
-part proofs/shuffling
+part proofs/shuffling, span/proved
 
-import ./lookback { Counterpart, Cutoff, Pair, Policy }
+import ./lookback { Counterpart, Cutoff, Pair, Policy, Report }
 
 pub data Row { series: Int, period: Int, elapsed: Int, value: Int }
 

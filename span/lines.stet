@@ -13,7 +13,7 @@ data Entry<Series, Period: Owned> {
   amount: Int,
 }
 
-type Side =
+internal type Side =
   | current
   | earlier
   // An earlier item beyond the matching cutoff. It counts nowhere, and only explains a gap.
@@ -56,7 +56,7 @@ fn make_lines<Series: Key + Ordered + Copy + Owned, Period: Key + Ordered + Copy
   is_incomplete: fn(Series, Period) -> Bool,
 ) -> (List<Line<Series, Period>>, List<Posting<Series, Period>>) fails Refusal {
   groups = entries.group_by(entry => entry.line_key())
-  keys = groups.keys().sorted()
+  keys = sorted_keys(groups)
   var lines = List<Line<Series, Period>>(), postings = List<Posting<Series, Period>>()
   for key in keys {
     own = groups[key]

@@ -4,7 +4,13 @@
 part of lookback
 
 // An entry that counts, under the kind of its line.
-data Posting<Series, Period> { series: Series, period: Period, kind: Kind, side: Side, amount: Int }
+internal data Posting<Series, Period> {
+  series: Series,
+  period: Period,
+  kind: Kind,
+  side: Side,
+  amount: Int,
+}
 
 fn Entry.posted_as<Series: Copy, Period: Copy + Owned>(
   self,
@@ -17,11 +23,45 @@ fn add_up_by<Series: Copy, Period: Copy, K: Key + Ordered + Copy + Owned>(
   postings: [Posting<Series, Period>],
   key_of: fn(Posting<Series, Period>) -> K,
 ) -> List<(K, Totals)> fails Refusal {
+  claim if succeeds { are_totals_by(result, postings, key_of) }
+  claim fails == has_large_total_by(postings, key_of)
+  claim if fails refusal { refusal == :sum_too_large }
+
   groups = postings.group_by(key_of)
-  groups.keys().sorted().map(key => (key, add_up(groups[key])))
+  keys = sorted_keys(groups)
+  prove every key in keys {
+    any posting in postings { key_of(posting) == key }
+  } by {
+    spec group = postings.filter(posting => key_of(posting) == key)
+    prove group.size > 0
+    prove postings.has(group[0]) and key_of(group[0]) == key
+  }
+
+  prove every key in keys {
+    identical(groups[key], postings.filter(posting => key_of(posting) == key))
+  }
+
+  prove every posting in postings { keys.has(key_of(posting)) }
+
+  keys.map(key => (key, add_up(groups[key])))
+}
+
+fn sorted_keys<K: Key + Ordered + Copy, V>(map: Map<K, V>) -> List<K> {
+  claim every j in 0..result.size {
+    every i in 0..j { result[i] < result[j] }
+  }
+
+  claim every key in result { map.has(key) }
+  claim every key, _ in map { result.has(key) }
+
+  map.keys().sorted()
 }
 
 fn add_up<Series, Period>(postings: [Posting<Series, Period>]) -> Totals fails Refusal {
+  claim if succeeds { are_totals_of(result, postings) }
+  claim fails == has_large_total(postings)
+  claim if fails refusal { refusal == :sum_too_large }
+
   Totals {
     like_for_like: add_sides(postings, kind => kind == :like_for_like),
     current_only: add_sides(postings, kind => kind == :current_only),
@@ -35,6 +75,23 @@ fn add_sides<Series, Period>(
   postings: [Posting<Series, Period>],
   is_wanted: fn(Kind) -> Bool,
 ) -> Sums fails Refusal {
+  spec wanted = postings.filter(posting => is_wanted(posting.kind))
+  claim if succeeds { are_sums_of(result, wanted) }
+  claim fails == has_large_side(wanted)
+  claim if fails refusal { refusal == :sum_too_large }
+
+  proof filter_twice(
+    postings,
+    posting => is_wanted(posting.kind),
+    posting => posting.side == :current,
+    posting => posting.side == :current and is_wanted(posting.kind),
+  )
+  proof filter_twice(
+    postings,
+    posting => is_wanted(posting.kind),
+    posting => posting.side == :earlier,
+    posting => posting.side == :earlier and is_wanted(posting.kind),
+  )
   Sums {
     current: total_where(
       postings,
@@ -52,12 +109,22 @@ fn add_sides<Series, Period>(
 // A total of nothing is none, since zero is a figure like any other.
 fn total_where<T>(entries: [T], is_wanted: fn(T) -> Bool, amount_of: fn(T) -> Int) -> Int?
     fails Refusal {
+  spec amounts = entries.filter(is_wanted).map(amount_of)
+  claim if succeeds { is_total_of(result, amounts) }
+  claim fails == is_too_large(amounts)
+  claim if fails refusal { refusal == :sum_too_large }
+
   if entries.any(is_wanted) { sum_where(entries, is_wanted, amount_of) } else { none }
 }
 
 // Only the answer has to fit in an Int. If each step had to, the input's order would matter.
 fn sum_where<T>(entries: [T], is_wanted: fn(T) -> Bool, amount_of: fn(T) -> Int) -> Int
     fails Refusal {
+  spec amounts = entries.filter(is_wanted).map(amount_of)
+  claim if succeeds { result == amounts.sum() }
+  claim fails == is_too_large(amounts)
+  claim if fails refusal { refusal == :sum_too_large }
+
   var sum: i128 = 0
   for entry in entries {
     if is_wanted(entry) { sum += amount_of(entry) }
