@@ -261,7 +261,7 @@ fn find_counterpart<Item: Copy, Series: Key + Copy + Owned, Period: Key + Ordere
 }
 
 // What the calendar and the policy give a period to compare with, whatever items there are.
-type Choice<Period> = chosen(List<Period>) | no_period | ambiguous(List<Period>)
+internal type Choice<Period> = chosen(List<Period>) | no_period | ambiguous(List<Period>)
 
 // Applies the policy to the periods that the calendar gave for `period`.
 fn choose_periods<Period: Ordered + Shown + Copy + Owned>(

@@ -129,9 +129,16 @@ fn make_report<Series: Key + Ordered + Copy + Owned, Period: Key + Ordered + Cop
   entries: [Entry<Series, Period>],
   is_incomplete: fn(Series, Period) -> Bool,
 ) -> Report<Series, Period> fails Refusal {
+  claim if succeeds and are_consistent(entries) { is_report_of(result, entries, is_incomplete) }
+  claim if are_consistent(entries) { fails == has_large_sum(entries, is_incomplete) }
+  claim if fails refusal { refusal == :sum_too_large }
+
   (lines, postings) = make_lines(entries, is_incomplete)
+  proof same_large_totals(postings, postings_of(entries, is_incomplete))
   totals = add_up(postings)
   by_series = add_up_by(postings, posting => posting.series)
   by_period = add_up_by(postings, posting => posting.period)
-  Report { lines, totals, by_series, by_period }
+  report = Report { lines, totals, by_series, by_period }
+  proof same_report_totals(report, postings, postings_of(entries, is_incomplete))
+  report
 }

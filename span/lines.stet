@@ -4,7 +4,7 @@
 part of lookback
 
 // An item on one side of a line. One whose period is both in the span and chosen has two entries.
-data Entry<Series, Period: Owned> {
+internal data Entry<Series, Period: Owned> {
   series: Series,
   comparison: Frozen<Comparison<Period>>,
   side: Side,
@@ -55,26 +55,86 @@ fn make_lines<Series: Key + Ordered + Copy + Owned, Period: Key + Ordered + Copy
   entries: [Entry<Series, Period>],
   is_incomplete: fn(Series, Period) -> Bool,
 ) -> (List<Line<Series, Period>>, List<Posting<Series, Period>>) fails Refusal {
+  claim if succeeds and are_consistent(entries) { are_lines_of(result.0, entries, is_incomplete) }
+  claim if succeeds and are_consistent(entries) {
+    is_permutation(result.1, postings_of(entries, is_incomplete))
+  }
+
+  claim if are_consistent(entries) { fails == has_large_line(entries) }
+  claim if fails refusal { refusal == :sum_too_large }
+
   groups = entries.group_by(entry => entry.line_key())
   keys = sorted_keys(groups)
   var lines = List<Line<Series, Period>>(), postings = List<Posting<Series, Period>>()
-  for key in keys {
+  for at, key in keys {
+    invariant every line in lines { keys[..at].has((line.series, line.period)) }
+    invariant every j in 0..lines.size {
+      every i in 0..j {
+        (lines[i].series, lines[i].period) < (lines[j].series, lines[j].period)
+      }
+    }
+
+    invariant every entry in entries {
+      if entry.counts() and keys[..at].has(entry.line_key()) {
+        any line in lines { entry.line_key() == (line.series, line.period) }
+      }
+    }
+
+    invariant if are_consistent(entries) {
+      every line in lines { is_line_from(line, entries, is_incomplete) }
+    }
+
+    invariant if are_consistent(entries) {
+      every entry in entries {
+        if entry.counts() and keys[..at].has(entry.line_key()) {
+          not is_large_line(entry.comparison.choice, on_line(entries, entry.line_key()))
+        }
+      }
+    }
+
+    invariant if are_consistent(entries) {
+      identical(postings, keys[..at].flat_map(done => posted_at(done, entries, is_incomplete)))
+    }
+
     own = groups[key]
+    prove identical(own, on_line(entries, key))
     first = own.first_where(entry => entry.counts()) else continue
+    prove entries.has(first) and first.line_key() == key
     line = make_line(first.series, first.comparison, own, is_incomplete)
+    prove if are_consistent(entries) {
+      identical(
+        own.filter(entry => entry.counts()).map(entry => entry.posted_as(line.kind)),
+        posted_at(key, entries, is_incomplete),
+      )
+    } by {
+      posted_under_its_line(line, first, entries, is_incomplete)
+    }
+
     postings.append(own.filter(entry => entry.counts()).map(entry => entry.posted_as(line.kind)))
     lines.push(line)
   }
 
+  proof all_are_posted(keys, entries, is_incomplete)
   (lines, postings)
 }
 
-fn make_line<Series: Copy + Owned, Period: Key + Copy + Owned>(
+fn make_line<Series: Ordered + Copy + Owned, Period: Key + Ordered + Copy + Owned>(
   series: Series,
   comparison: Comparison<Period>,
   entries: [Entry<Series, Period>],
   is_incomplete: fn(Series, Period) -> Bool,
 ) -> Line<Series, Period> fails Refusal {
+  claim if succeeds {
+    result.series == series and result.period == comparison.period
+  }
+
+  claim if succeeds and comparison.choice is not :chosen([]) {
+    is_line_of(result, comparison, entries, is_incomplete)
+  }
+
+  claim fails == is_large_line(comparison.choice, entries)
+  claim if fails refusal { refusal == :sum_too_large }
+
   Comparison { period, choice } = comparison
   current = total_where(entries, entry => entry.side == :current, entry => entry.amount)
   counterpart = sum_counterpart(entries, choice)
@@ -100,6 +160,11 @@ fn sum_counterpart<Series, Period: Key + Copy + Owned>(
   entries: [Entry<Series, Period>],
   choice: Choice<Period>,
 ) -> CounterpartSum<Period> fails Refusal {
+  claim if succeeds { is_counterpart_sum(result, choice, entries) }
+  claim if succeeds { (result is :found(_, _)) == is_found(choice, entries) }
+  claim fails == (is_found(choice, entries) and is_too_large(entered_on(entries, :earlier)))
+  claim if fails refusal { refusal == :sum_too_large }
+
   match choice {
     :no_period => :missing(:no_period)
     :ambiguous(periods) => :ambiguous(periods)
@@ -124,8 +189,16 @@ fn first_absent<Series, Period: Key + Copy + Owned>(
   entries: [Entry<Series, Period>],
   is_wanted: fn(Entry<Series, Period>) -> Bool,
 ) -> Period? {
+  claim result == periods.first_where(period => not any entry in entries {
+    is_wanted(entry) and entry.source == period
+  })
+
   var present = Set<Period>()
-  for entry in entries {
+  for at, entry in entries {
+    invariant every period in periods {
+      present.has(period) == any done in entries[..at] { is_wanted(done) and done.source == period }
+    }
+
     if is_wanted(entry) { present.add(entry.source) }
   }
 

@@ -3,7 +3,7 @@
 part of lookback
 
 // A period of the span, and what it's compared with.
-data Comparison<Period> { period: Period, choice: Choice<Period> }
+internal data Comparison<Period> { period: Period, choice: Choice<Period> }
 
 // The comparison that a period's items go into on each side. Their entries all share it, since it
 // may name many periods.

@@ -90,3 +90,197 @@ internal spec fn has_large_total_by<Series, Period, K: Equal>(
     has_large_total(postings.filter(other => key_of(other) == key_of(posting)))
   }
 }
+
+// Whether a report has just the lines and the totals that these entries make.
+internal spec fn is_report_of<Series: Ordered + Copy, Period: Ordered + Copy + Owned>(
+  report: Report<Series, Period>,
+  entries: [Entry<Series, Period>],
+  is_incomplete: fn(Series, Period) -> Bool,
+) -> Bool {
+  are_lines_of(report.lines, entries, is_incomplete)
+    and has_totals_of(report, postings_of(entries, is_incomplete))
+}
+
+internal spec fn has_totals_of<Series: Ordered + Copy, Period: Ordered + Copy>(
+  report: Report<Series, Period>,
+  postings: [Posting<Series, Period>],
+) -> Bool {
+  are_totals_of(report.totals, postings)
+    and are_totals_by(report.by_series, postings, posting => posting.series)
+    and are_totals_by(report.by_period, postings, posting => posting.period)
+}
+
+// Whether any sum that the report would give doesn't fit in an Int.
+internal spec fn has_large_sum<Series: Ordered + Copy, Period: Ordered + Copy + Owned>(
+  entries: [Entry<Series, Period>],
+  is_incomplete: fn(Series, Period) -> Bool,
+) -> Bool {
+  has_large_line(entries) or has_any_large_total(postings_of(entries, is_incomplete))
+}
+
+internal spec fn has_any_large_total<Series: Ordered + Copy, Period: Ordered + Copy>(
+  postings: [Posting<Series, Period>],
+) -> Bool {
+  has_large_total(postings)
+    or has_large_total_by(postings, posting => posting.series)
+    or has_large_total_by(postings, posting => posting.period)
+}
+
+// Each entry that counts is posted once, under the kind of its line.
+internal spec fn postings_of<Series: Ordered + Copy, Period: Ordered + Copy + Owned>(
+  entries: [Entry<Series, Period>],
+  is_incomplete: fn(Series, Period) -> Bool,
+) -> [Posting<Series, Period>] {
+  entries.filter(entry => entry.counts()).map(entry => posting_of(entry, entries, is_incomplete))
+}
+
+internal spec fn posting_of<Series: Ordered + Copy, Period: Ordered + Copy + Owned>(
+  entry: Entry<Series, Period>,
+  entries: [Entry<Series, Period>],
+  is_incomplete: fn(Series, Period) -> Bool,
+) -> Posting<Series, Period> {
+  own = on_line(entries, entry.line_key())
+  entry.posted_as(kind_of(entry.series, entry.comparison, own, is_incomplete))
+}
+
+internal spec fn on_line<Series: Ordered + Copy, Period: Ordered + Copy + Owned>(
+  entries: [Entry<Series, Period>],
+  key: (Series, Period),
+) -> [Entry<Series, Period>] {
+  entries.filter(entry => entry.line_key() == key)
+}
+
+// Whether there's one line, in order, for each series and period that has an entry that counts.
+internal spec fn are_lines_of<Series: Ordered + Copy, Period: Ordered + Copy + Owned>(
+  lines: [Line<Series, Period>],
+  entries: [Entry<Series, Period>],
+  is_incomplete: fn(Series, Period) -> Bool,
+) -> Bool {
+  (every j in 0..lines.size {
+    every i in 0..j {
+      (lines[i].series, lines[i].period) < (lines[j].series, lines[j].period)
+    }
+  })
+    and (every entry in entries {
+      if entry.counts() {
+        any line in lines { entry.line_key() == (line.series, line.period) }
+      }
+    })
+    and every line in lines { is_line_from(line, entries, is_incomplete) }
+}
+
+internal spec fn is_line_from<Series: Ordered + Copy, Period: Ordered + Copy + Owned>(
+  line: Line<Series, Period>,
+  entries: [Entry<Series, Period>],
+  is_incomplete: fn(Series, Period) -> Bool,
+) -> Bool {
+  any entry in entries {
+    entry.counts()
+      and entry.line_key() == (line.series, line.period)
+      and is_line_of(line, entry.comparison, on_line(entries, entry.line_key()), is_incomplete)
+  }
+}
+
+// Here and below, `own` is the entries of one line.
+internal spec fn is_line_of<Series: Ordered + Copy, Period: Ordered + Copy + Owned>(
+  line: Line<Series, Period>,
+  comparison: Comparison<Period>,
+  own: [Entry<Series, Period>],
+  is_incomplete: fn(Series, Period) -> Bool,
+) -> Bool {
+  opaque
+
+  line.kind == kind_of(line.series, comparison, own, is_incomplete)
+    and is_total_of(line.current, entered_on(own, :current))
+    and is_counterpart_sum(line.counterpart, comparison.choice, own)
+}
+
+internal spec fn entered_on<Series, Period: Owned>(
+  own: [Entry<Series, Period>],
+  side: Side,
+) -> [Int] {
+  own.filter(entry => entry.side == side).map(entry => entry.amount)
+}
+
+internal spec fn kind_of<Series: Ordered + Copy, Period: Ordered + Copy + Owned>(
+  series: Series,
+  comparison: Comparison<Period>,
+  own: [Entry<Series, Period>],
+  is_incomplete: fn(Series, Period) -> Bool,
+) -> Kind {
+  opaque
+
+  has_current = any entry in own { entry.side == :current }
+  has_earlier = any entry in own { entry.side == :earlier }
+  is_called_incomplete = is_incomplete(series, comparison.period)
+    or (comparison.choice is :chosen(periods)
+      and any period in periods { is_incomplete(series, period) })
+
+  if has_current and is_found(comparison.choice, own) and not is_called_incomplete {
+    return :like_for_like
+  }
+
+  if not has_earlier { return :current_only }
+  if not has_current and is_found(comparison.choice, own) { :earlier_only } else { :incomplete }
+}
+
+internal spec fn is_found<Series, Period: Equal + Owned>(
+  choice: Choice<Period>,
+  own: [Entry<Series, Period>],
+) -> Bool {
+  choice is :chosen(periods) and every period in periods { has_items_by_cutoff(own, period) }
+}
+
+internal spec fn has_items<Series, Period: Equal + Owned>(
+  own: [Entry<Series, Period>],
+  earlier: Period,
+) -> Bool {
+  any entry in own { entry.side != :current and entry.source == earlier }
+}
+
+internal spec fn has_items_by_cutoff<Series, Period: Equal + Owned>(
+  own: [Entry<Series, Period>],
+  earlier: Period,
+) -> Bool {
+  any entry in own { entry.side == :earlier and entry.source == earlier }
+}
+
+// A gap names the oldest period with no items, or else the oldest with none by the cutoff.
+internal spec fn is_counterpart_sum<Series, Period: Equal + Copy + Owned>(
+  counterpart: CounterpartSum<Period>,
+  choice: Choice<Period>,
+  own: [Entry<Series, Period>],
+) -> Bool {
+  match choice {
+    :no_period => counterpart is :missing(:no_period)
+    :ambiguous(periods) => counterpart is :ambiguous(named) and named == periods
+    :chosen(periods) => if periods.first_where(period => not has_items(own, period))
+        is some(absent) {
+      counterpart is :missing(:no_items(named)) and named == absent
+    } else if periods.first_where(period => not has_items_by_cutoff(own, period)) is some(late) {
+      counterpart is :missing(:nothing_by_cutoff(named)) and named == late
+    } else {
+      counterpart is :found(named, sum)
+        and named == periods
+        and sum == entered_on(own, :earlier).sum()
+    }
+  }
+}
+
+internal spec fn has_large_line<Series: Ordered + Copy, Period: Ordered + Copy + Owned>(
+  entries: [Entry<Series, Period>],
+) -> Bool {
+  any entry in entries {
+    entry.counts() and is_large_line(entry.comparison.choice, on_line(entries, entry.line_key()))
+  }
+}
+
+internal spec fn is_large_line<Series, Period: Equal + Owned>(
+  choice: Choice<Period>,
+  own: [Entry<Series, Period>],
+) -> Bool {
+  opaque
+
+  is_too_large(entered_on(own, :current))
+    or (is_found(choice, own) and is_too_large(entered_on(own, :earlier)))
+}
