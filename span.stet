@@ -120,9 +120,10 @@ fn check_several_items<Item: Copy, Series: Key + Ordered + Shown + Copy + Owned,
 ) fails Refusal {
   if policy.several_items == :together { return }
 
-  groups = group_items(items, key_of)
-  crowded = groups.keys().filter(key => plan.includes(key.1) and groups[key].size > 1)
-  if crowded.min() is some((series, period)) { fail :several_items("{series}", "{period}") }
+  for group in sorted_groups(items, key_of) {
+    ((series, period), own) = group
+    if own.size > 1 and plan.includes(period) { fail :several_items("{series}", "{period}") }
+  }
 }
 
 fn make_report<Series: Key + Ordered + Copy + Owned, Period: Key + Ordered + Copy + Owned>(

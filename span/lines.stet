@@ -63,10 +63,10 @@ fn make_lines<Series: Key + Ordered + Copy + Owned, Period: Key + Ordered + Copy
   claim if are_consistent(entries) { fails == has_large_line(entries) }
   claim if fails refusal { refusal == :sum_too_large }
 
-  groups = entries.group_by(entry => entry.line_key())
-  keys = sorted_keys(groups)
+  groups = sorted_groups(entries, entry => entry.line_key())
+  spec keys = groups.map(group => group.0)
   var lines = List<Line<Series, Period>>(), postings = List<Posting<Series, Period>>()
-  for at, key in keys {
+  for at, group in groups {
     invariant every line in lines { keys[..at].has((line.series, line.period)) }
     invariant every j in 0..lines.size {
       every i in 0..j {
@@ -96,7 +96,8 @@ fn make_lines<Series: Key + Ordered + Copy + Owned, Period: Key + Ordered + Copy
       identical(postings, keys[..at].flat_map(done => posted_at(done, entries, is_incomplete)))
     }
 
-    own = groups[key]
+    own = group.1
+    spec key = keys[at]
     prove identical(own, on_line(entries, key))
     first = own.first_where(entry => entry.counts()) else continue
     prove entries.has(first) and first.line_key() == key

@@ -27,34 +27,41 @@ fn add_up_by<Series: Copy, Period: Copy, K: Key + Ordered + Copy + Owned>(
   claim fails == has_large_total_by(postings, key_of)
   claim if fails refusal { refusal == :sum_too_large }
 
-  groups = postings.group_by(key_of)
-  keys = sorted_keys(groups)
-  prove every key in keys {
-    any posting in postings { key_of(posting) == key }
-  } by {
-    spec group = postings.filter(posting => key_of(posting) == key)
-    prove group.size > 0
-    prove postings.has(group[0]) and key_of(group[0]) == key
-  }
-
-  prove every key in keys {
-    identical(groups[key], postings.filter(posting => key_of(posting) == key))
-  }
-
-  prove every posting in postings { keys.has(key_of(posting)) }
-
-  keys.map(key => (key, add_up(groups[key])))
+  groups = sorted_groups(postings, key_of)
+  groups.map(group => (group.0, add_up(group.1)))
 }
 
-fn sorted_keys<K: Key + Ordered + Copy, V>(map: Map<K, V>) -> List<K> {
+fn sorted_groups<T: Copy, K: Key + Ordered + Copy + Owned>(
+  items: [T],
+  key_of: fn(T) -> K,
+) -> List<(K, List<T>)> {
   claim every j in 0..result.size {
-    every i in 0..j { result[i] < result[j] }
+    every i in 0..j { result[i].0 < result[j].0 }
   }
 
-  claim every key in result { map.has(key) }
-  claim every key, _ in map { result.has(key) }
+  claim every item in items {
+    any group in result { group.0 == key_of(item) }
+  }
 
-  map.keys().sorted()
+  claim every group in result {
+    any item in items { group.0 == key_of(item) }
+  }
+
+  claim every group in result {
+    identical(group.1, items.filter(item => key_of(item) == group.0))
+  }
+
+  var groups = items.group_by(key_of).into_list()
+  groups.sort_with((a, b) => a.0 < b.0)
+  prove every group in groups {
+    any item in items { group.0 == key_of(item) }
+  } by {
+    spec own = items.filter(item => key_of(item) == group.0)
+    prove own.size > 0
+    prove items.has(own[0]) and key_of(own[0]) == group.0
+  }
+
+  groups
 }
 
 fn add_up<Series, Period>(postings: [Posting<Series, Period>]) -> Totals fails Refusal {

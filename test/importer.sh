@@ -47,3 +47,7 @@ fn main() {
 }
 END
 stet prove
+
+# If one of the package's guards needed a claim, this program would have to prove the package's
+# claims again for its own types, which is slow and might not succeed.
+if stet check 2>&1 | grep 'need.* claim'; then exit 1; fi
