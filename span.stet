@@ -70,9 +70,18 @@ pub fn compare_span<Item: Copy, Series: Key + Ordered + Shown + Copy + Owned, Pe
   amount_of: pure fn(Item) -> Int,
   is_incomplete: pure fn(Series, Period) -> Bool,
 ) -> Report<Series, Period> fails Refusal {
+  claim if is_span_refused(span, step_back, policy) { fails }
+  claim if plan_span(span, step_back, policy) returns planned {
+    due = entries_of(items, key_of, amount_of, planned, (_, _) => true)
+    fails
+        == (has_several_items(items, key_of, planned, policy) or has_large_sum(due, is_incomplete))
+      and if succeeds { is_report_of(result, due, is_incomplete) }
+  }
+
   plan = plan_span(span, step_back, policy)
   check_several_items(items, key_of, plan, policy)
   entries = enter_items(items, key_of, amount_of, plan, (_, _) => true)
+  proof planned_are_consistent(entries, plan, span, step_back, policy)
   make_report(entries, is_incomplete)
 }
 
@@ -90,6 +99,25 @@ pub fn compare_span_to_date<Item: Copy, Series: Key + Ordered + Shown + Copy + O
   amount_of: pure fn(Item) -> Int,
   is_incomplete: pure fn(Series, Period) -> Bool,
 ) -> Report<Series, Period> fails Refusal {
+  spec reached = span.filter(period => period <= cutoff.period)
+  claim if is_span_refused(reached, step_back, policy) { fails }
+  claim if plan_span(reached, step_back, policy) returns planned {
+    included = items.filter(item => planned.includes(key_of(item).1))
+    by_now = items.filter(item => is_reached(cutoff, key_of(item).1, elapsed_at(item)))
+    due = entries_of(
+      by_now,
+      key_of,
+      amount_of,
+      planned,
+      (item, period) => is_matched(cutoff, period, key_of(item).1, elapsed_at(item), length_of),
+    )
+    fails
+        == (has_stray_time(included, key_of, cutoff, elapsed_at, length_of)
+          or has_several_items(by_now, key_of, planned, policy)
+          or has_large_sum(due, is_incomplete))
+      and if succeeds { is_report_of(result, due, is_incomplete) }
+  }
+
   length = length_of(cutoff.period)
   if not (0 <= cutoff.elapsed <= length) { fail :cutoff_outside("{cutoff.period}") }
 
@@ -109,6 +137,21 @@ pub fn compare_span_to_date<Item: Copy, Series: Key + Ordered + Shown + Copy + O
     elapsed_at(item) <= cutoff.matching(length, key_of(item).1, length_of)
   })
 
+  prove identical(
+    so_far,
+    items.filter(item => is_reached(cutoff, key_of(item).1, elapsed_at(item))),
+  )
+  prove identical(
+    entries,
+    entries_of(
+      so_far,
+      key_of,
+      amount_of,
+      plan,
+      (item, period) => is_matched(cutoff, period, key_of(item).1, elapsed_at(item), length_of),
+    ),
+  )
+  proof planned_are_consistent(entries, plan, reached, step_back, policy)
   make_report(entries, is_incomplete)
 }
 
@@ -118,6 +161,8 @@ fn check_several_items<Item: Copy, Series: Key + Ordered + Shown + Copy + Owned,
   plan: Plan<Period>,
   policy: Policy,
 ) fails Refusal {
+  claim fails == has_several_items(items, key_of, plan, policy)
+
   if policy.several_items == :together { return }
 
   for group in sorted_groups(items, key_of) {

@@ -291,3 +291,53 @@ proof fn all_are_posted<Series: Ordered + Copy, Period: Ordered + Copy + Owned>(
     posting => keys.has((posting.series, posting.period)),
   )
 }
+
+proof fn chooses_by_policy<Period: Key + Ordered + Shown + Copy + Owned>(
+  current: Map<Period, Frozen<Comparison<Period>>>,
+  span: [Period],
+  step_back: fn(Period) -> List<Period>,
+  policy: Policy,
+) {
+  require are_comparisons_of(current, span, step_back, policy)
+  claim every period in span {
+    any comparison in current.values() { comparison.period == period }
+  }
+
+  claim every comparison in current.values() {
+    span.has(comparison.period)
+      and (every earlier in comparison.chosen() {
+        step_back(comparison.period).has(earlier)
+          and is_chosen(earlier, step_back(comparison.period), policy)
+      })
+      and every earlier in step_back(comparison.period) {
+        if is_chosen(earlier, step_back(comparison.period), policy) {
+          comparison.chosen().has(earlier)
+        }
+      }
+  }
+}
+
+spec fn are_planned<Series, Period: Key + Owned>(
+  entries: [Entry<Series, Period>],
+  plan: Plan<Period>,
+) -> Bool {
+  every entry in entries {
+    (plan.current.get(entry.source) is some(own) and identical(own, entry.comparison))
+      or (plan.earlier.get(entry.source) is some(chooser) and identical(chooser, entry.comparison))
+  }
+}
+
+proof fn planned_are_consistent<Series, Period: Key + Ordered + Shown + Copy + Owned>(
+  entries: [Entry<Series, Period>],
+  plan: Plan<Period>,
+  span: [Period],
+  step_back: fn(Period) -> List<Period>,
+  policy: Policy,
+) {
+  require is_plan_of(plan, span, step_back, policy), are_planned(entries, plan)
+  claim are_consistent(entries)
+
+  prove every entry in entries {
+    plan.current.get(entry.comparison.period) is some(own) and identical(own, entry.comparison)
+  }
+}

@@ -34,6 +34,9 @@ fn enter_items<Item, Series: Copy + Owned, Period: Key + Copy + Owned>(
   plan: Plan<Period>,
   is_within: fn(Item, Period) -> Bool,
 ) -> List<Entry<Series, Period>> {
+  claim identical(result, entries_of(items, key_of, amount_of, plan, is_within))
+  claim are_planned(result, plan)
+
   current = items.filter_map(item => {
     (series, source) = key_of(item)
     comparison = try plan.current.get(source)

@@ -5,9 +5,13 @@ part of lookback
 // A period of the span, and what it's compared with.
 internal data Comparison<Period> { period: Period, choice: Choice<Period> }
 
+fn Comparison.chosen(self) -> [Period] {
+  if @choice is :chosen(periods) { periods } else { [] }
+}
+
 // The comparison that a period's items go into on each side. Their entries all share it, since it
 // may name many periods.
-type Plan<Period: Key + Owned> {
+internal data Plan<Period: Key + Owned> {
   current: Map<Period, Frozen<Comparison<Period>>>,
   earlier: Map<Period, Frozen<Comparison<Period>>>,
 }
@@ -19,30 +23,92 @@ fn plan_span<Period: Key + Ordered + Shown + Copy + Owned>(
   step_back: fn(Period) -> List<Period>,
   policy: Policy,
 ) -> Plan<Period> fails Refusal {
+  claim if succeeds { is_plan_of(result, span, step_back, policy) }
+  claim fails == is_span_refused(span, step_back, policy)
+
+  current = choose_for_each(span, step_back, policy)
+  proof chooses_by_policy(current, span, step_back, policy)
+  earlier = index_by_chosen(current.values())
+  prove every period in span {
+    every candidate in step_back(period) {
+      if is_chosen(candidate, step_back(period), policy) {
+        earlier.get(candidate) is some(chooser) and chooser.period == period
+      }
+    }
+  } by {
+    if current.values().first_where(comparison => comparison.period == period) is some(own) {
+      prove own.chosen().has(candidate)
+    }
+  }
+
+  Plan { current, earlier }
+}
+
+fn choose_for_each<Period: Key + Ordered + Shown + Copy + Owned>(
+  span: [Period],
+  step_back: fn(Period) -> List<Period>,
+  policy: Policy,
+) -> Map<Period, Frozen<Comparison<Period>>> fails Refusal {
+  claim if succeeds { are_comparisons_of(result, span, step_back, policy) }
+  claim fails == any period in span { is_step_refused(period, step_back(period), policy) }
+
   // Going through the periods in order keeps a refusal from depending on the span's order.
   var periods = span.sorted()
   periods.dedup()
-  current = Map.of(periods, period => {
-    choice = choose_periods(period, step_back(period), policy)
-    (period, Frozen.of(Comparison { period, choice }))
-  })
+  var comparisons = Map<Period, Frozen<Comparison<Period>>>()
+  for at, period in periods {
+    invariant are_comparisons_of(comparisons, periods[..at], step_back, policy)
+    invariant every done in periods[..at] { not is_step_refused(done, step_back(done), policy) }
 
-  earlier = index_by_chosen(current.values())
-  Plan { current, earlier }
+    choice = choose_periods(period, step_back(period), policy)
+    comparisons[period] = Frozen.of(Comparison { period, choice })
+  }
+
+  comparisons
 }
 
 // Refuses an earlier period that two periods chose, since its items would count twice.
 fn index_by_chosen<Period: Key + Ordered + Shown + Copy + Owned>(
   comparisons: [Frozen<Comparison<Period>>],
 ) -> Map<Period, Frozen<Comparison<Period>>> fails Refusal {
-  var index = Map<Period, Frozen<Comparison<Period>>>(), repeats = List<Period>()
-  for comparison in comparisons {
-    :chosen(periods) = comparison.choice else continue
-    for period in periods {
-      if index.has(period) { repeats.push(period) } else { index[period] = comparison }
+  claim if succeeds {
+    every earlier, chooser in result {
+      chooser.chosen().has(earlier)
+        and any comparison in comparisons { identical(comparison, chooser) }
     }
   }
 
-  if repeats.min() is some(oldest) { fail :chosen_twice("{oldest}") }
+  claim if succeeds {
+    every comparison in comparisons {
+      every earlier in comparison.chosen() {
+        result.get(earlier) is some(chooser) and chooser.period == comparison.period
+      }
+    }
+  }
+
+  claim if fails {
+    any one in comparisons {
+      any other in comparisons {
+        one.period != other.period and any earlier in one.chosen() { other.chosen().has(earlier) }
+      }
+    }
+  }
+
+  links =
+    comparisons.flat_map(comparison => comparison.chosen().map(earlier => (earlier, comparison)))
+  prove every link in links {
+    link.1.chosen().has(link.0) and any comparison in comparisons { identical(comparison, link.1) }
+  }
+
+  prove every comparison in comparisons {
+    every earlier in comparison.chosen() {
+      any link in links { link.0 == earlier and link.1.period == comparison.period }
+    }
+  }
+
+  index = Map.of(links, link => link)
+  displaced =
+    links.filter(link => index.get(link.0) is some(chooser) and chooser.period != link.1.period)
+  if displaced.map(link => link.0).min() is some(oldest) { fail :chosen_twice("{oldest}") }
   index
 }

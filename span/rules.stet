@@ -284,3 +284,121 @@ internal spec fn is_large_line<Series, Period: Equal + Owned>(
   is_too_large(entered_on(own, :current))
     or (is_found(choice, own) and is_too_large(entered_on(own, :earlier)))
 }
+
+// Whether a plan has just the span's periods on one side, and just their chosen ones on the other.
+internal spec fn is_plan_of<Period: Key + Ordered + Shown + Copy + Owned>(
+  plan: Plan<Period>,
+  span: [Period],
+  step_back: fn(Period) -> List<Period>,
+  policy: Policy,
+) -> Bool {
+  are_comparisons_of(plan.current, span, step_back, policy)
+    and (every period in span {
+      every earlier in step_back(period) {
+        if is_chosen(earlier, step_back(period), policy) {
+          plan.earlier.get(earlier) is some(comparison) and comparison.period == period
+        }
+      }
+    })
+    and every earlier, comparison in plan.earlier {
+      plan.current.get(comparison.period) is some(same)
+        and identical(same, comparison)
+        and is_chosen(earlier, step_back(comparison.period), policy)
+    }
+}
+
+internal spec fn are_comparisons_of<Period: Key + Ordered + Shown + Copy + Owned>(
+  current: Map<Period, Frozen<Comparison<Period>>>,
+  span: [Period],
+  step_back: fn(Period) -> List<Period>,
+  policy: Policy,
+) -> Bool {
+  (every period in span { current.has(period) }) and every period, comparison in current {
+    span.has(period)
+      and comparison.period == period
+      and is_choice_of(comparison.choice, step_back(period), policy)
+  }
+}
+
+pub spec fn is_span_refused<Period: Key + Ordered + Shown + Copy + Owned>(
+  span: [Period],
+  step_back: fn(Period) -> List<Period>,
+  policy: Policy,
+) -> Bool {
+  any period in span {
+    is_step_refused(period, step_back(period), policy)
+      or any earlier in step_back(period) { is_chosen_twice(earlier, span, step_back, policy) }
+  }
+}
+
+pub spec fn is_chosen_twice<Period: Key + Ordered + Shown + Copy + Owned>(
+  earlier: Period,
+  span: [Period],
+  step_back: fn(Period) -> List<Period>,
+  policy: Policy,
+) -> Bool {
+  any period in span {
+    any other in span {
+      period != other
+        and is_chosen(earlier, step_back(period), policy)
+        and is_chosen(earlier, step_back(other), policy)
+    }
+  }
+}
+
+internal spec fn has_several_items<Item: Copy, Series: Key + Ordered + Shown + Copy + Owned, Period: Key + Ordered + Shown + Copy + Owned>(
+  items: [Item],
+  key_of: fn(Item) -> (Series, Period),
+  plan: Plan<Period>,
+  policy: Policy,
+) -> Bool {
+  policy.several_items == :refuse and any item in items {
+    (series, period) = key_of(item)
+    plan.includes(period) and items_at(items, key_of, series, period).size > 1
+  }
+}
+
+// An item has at most one entry on each side.
+internal spec fn entries_of<Item: Exact, Series: Copy + Owned, Period: Key + Copy + Owned>(
+  items: [Item],
+  key_of: fn(Item) -> (Series, Period),
+  amount_of: fn(Item) -> Int,
+  plan: Plan<Period>,
+  is_within: fn(Item, Period) -> Bool,
+) -> [Entry<Series, Period>] {
+  items.filter_map(item => current_entry(key_of(item), amount_of(item), plan)) + items.filter_map(
+    item => earlier_entry(key_of(item), amount_of(item), plan, period => is_within(item, period))
+  )
+}
+
+internal spec fn current_entry<Series: Copy + Owned, Period: Key + Copy + Owned>(
+  key: (Series, Period),
+  amount: Int,
+  plan: Plan<Period>,
+) -> Entry<Series, Period>? {
+  comparison = try plan.current.get(key.1)
+  Entry { series: key.0, comparison, side: :current, source: key.1, amount }
+}
+
+internal spec fn earlier_entry<Series: Copy + Owned, Period: Key + Copy + Owned>(
+  key: (Series, Period),
+  amount: Int,
+  plan: Plan<Period>,
+  is_within: fn(Period) -> Bool,
+) -> Entry<Series, Period>? {
+  comparison = try plan.earlier.get(key.1)
+  side: Side = if is_within(comparison.period) { :earlier } else { :beyond_cutoff }
+  Entry { series: key.0, comparison, side, source: key.1, amount }
+}
+
+// Whether an item of an earlier period is within the cutoff that matches `period`'s, if it has one.
+pub spec fn is_matched<Period: Equal>(
+  cutoff: Cutoff<Period>,
+  period: Period,
+  earlier: Period,
+  elapsed: Int,
+  length_of: fn(Period) -> Size,
+) -> Bool {
+  is_unfinished = period == cutoff.period and cutoff.elapsed < length_of(period)
+  not is_unfinished or elapsed <= matching_point(cutoff, earlier, length_of)
+}
