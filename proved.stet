@@ -1,9 +1,12 @@
 // This file is only here for its proofs. A generic function is proved for the types and functions
 // that it's given, so here the calendar is a table, which can describe any calendar at all.
 
-part proofs/shuffling, span/proved
+part proofs/shuffling, proofs/span_rows, span/proved
 
-import ./lookback { Counterpart, Cutoff, Pair, Policy, Report }
+import ./lookback {
+  Comparison, Counterpart, Cutoff, Entry, Line, Pair, Plan, Policy, Posting, Report, Side, Sums,
+  Totals,
+}
 
 pub data Row { series: Int, period: Int, elapsed: Int, value: Int }
 

@@ -70,17 +70,23 @@ pub fn compare_span<Item: Copy, Series: Key + Ordered + Shown + Copy + Owned, Pe
   amount_of: pure fn(Item) -> Int,
   is_incomplete: pure fn(Series, Period) -> Bool,
 ) -> Report<Series, Period> fails Refusal {
-  claim if is_span_refused(span, step_back, policy) { fails }
-  claim if plan_span(span, step_back, policy) returns planned {
-    due = entries_of(items, key_of, amount_of, planned, (_, _) => true)
+  // It's refused for just these reasons, and otherwise reports just what its items' entries make.
+  claim if is_span_refused(span, step_back, policy) {
     fails
-        == (has_several_items(items, key_of, planned, policy) or has_large_sum(due, is_incomplete))
-      and if succeeds { is_report_of(result, due, is_incomplete) }
+  } else {
+    any planned: Plan<Period> {
+      due = whole_entries(items, key_of, amount_of, planned)
+      has_bad_item = has_several_items(items, key_of, planned, policy)
+      is_plan_of(planned, span, step_back, policy)
+        and fails == (has_bad_item or has_large_sum(due, is_incomplete))
+        and if succeeds { is_report_of(result, due, is_incomplete) }
+    }
   }
 
   plan = plan_span(span, step_back, policy)
   check_several_items(items, key_of, plan, policy)
   entries = enter_items(items, key_of, amount_of, plan, (_, _) => true)
+  prove identical(entries, whole_entries(items, key_of, amount_of, plan))
   proof planned_are_consistent(entries, plan, span, step_back, policy)
   make_report(entries, is_incomplete)
 }
@@ -100,28 +106,25 @@ pub fn compare_span_to_date<Item: Copy, Series: Key + Ordered + Shown + Copy + O
   is_incomplete: pure fn(Series, Period) -> Bool,
 ) -> Report<Series, Period> fails Refusal {
   spec reached = span.filter(period => period <= cutoff.period)
-  claim if is_span_refused(reached, step_back, policy) { fails }
-  claim if plan_span(reached, step_back, policy) returns planned {
-    included = items.filter(item => planned.includes(key_of(item).1))
-    by_now = items.filter(item => is_reached(cutoff, key_of(item).1, elapsed_at(item)))
-    due = entries_of(
-      by_now,
-      key_of,
-      amount_of,
-      planned,
-      (item, period) => is_matched(cutoff, period, key_of(item).1, elapsed_at(item), length_of),
-    )
+  claim if not (0 <= cutoff.elapsed <= length_of(cutoff.period))
+      or is_span_refused(reached, step_back, policy) {
     fails
-        == (has_stray_time(included, key_of, cutoff, elapsed_at, length_of)
-          or has_several_items(by_now, key_of, planned, policy)
-          or has_large_sum(due, is_incomplete))
-      and if succeeds { is_report_of(result, due, is_incomplete) }
+  } else {
+    any planned: Plan<Period> {
+      due = entries_to_date(items, key_of, amount_of, planned, cutoff, elapsed_at, length_of)
+      has_bad_item =
+        has_bad_item_to_date(items, key_of, planned, policy, cutoff, elapsed_at, length_of)
+      is_plan_of(planned, reached, step_back, policy)
+        and fails == (has_bad_item or has_large_sum(due, is_incomplete))
+        and if succeeds { is_report_of(result, due, is_incomplete) }
+    }
   }
 
   length = length_of(cutoff.period)
   if not (0 <= cutoff.elapsed <= length) { fail :cutoff_outside("{cutoff.period}") }
 
   plan = plan_span(span.filter(period => period <= cutoff.period), step_back, policy)
+  prove is_plan_of(plan, reached, step_back, policy)
   check_item_times(
     items.filter(item => plan.includes(key_of(item).1)),
     key_of,
@@ -131,16 +134,17 @@ pub fn compare_span_to_date<Item: Copy, Series: Key + Ordered + Shown + Copy + O
   )
 
   so_far = items.filter(item => cutoff.covers(key_of(item).1, elapsed_at(item)))
-  check_several_items(so_far, key_of, plan, policy)
-  entries = enter_items(so_far, key_of, amount_of, plan, (item, period) => {
-    if period != cutoff.period or cutoff.elapsed == length { return true }
-    elapsed_at(item) <= cutoff.matching(length, key_of(item).1, length_of)
-  })
-
   prove identical(
     so_far,
     items.filter(item => is_reached(cutoff, key_of(item).1, elapsed_at(item))),
   )
+  prove has_bad_item_to_date(items, key_of, plan, policy, cutoff, elapsed_at, length_of)
+    == has_several_items(so_far, key_of, plan, policy)
+  check_several_items(so_far, key_of, plan, policy)
+  entries = enter_items(so_far, key_of, amount_of, plan, (item, period) => {
+    cutoff.matches(length, period, key_of(item).1, elapsed_at(item), length_of)
+  })
+
   prove identical(
     entries,
     entries_of(
@@ -151,8 +155,31 @@ pub fn compare_span_to_date<Item: Copy, Series: Key + Ordered + Shown + Copy + O
       (item, period) => is_matched(cutoff, period, key_of(item).1, elapsed_at(item), length_of),
     ),
   )
+  prove identical(
+    entries,
+    entries_to_date(items, key_of, amount_of, plan, cutoff, elapsed_at, length_of),
+  )
   proof planned_are_consistent(entries, plan, reached, step_back, policy)
   make_report(entries, is_incomplete)
+}
+
+// Whether a time in an earlier period is within the cutoff that matches `period`'s, if it has one.
+// The cutoff's own period has `length`.
+fn Cutoff.matches<Period: Equal>(
+  self,
+  length: Size,
+  period: Period,
+  earlier: Period,
+  elapsed: Int,
+  length_of: fn(Period) -> Size,
+) -> Bool {
+  require 0 <= @elapsed <= length
+  claim if length == length_of(@period) {
+    result == is_matched(self, period, earlier, elapsed, length_of)
+  }
+
+  if period != @period or @elapsed == length { return true }
+  elapsed <= @matching(length, earlier, length_of)
 }
 
 fn check_several_items<Item: Copy, Series: Key + Ordered + Shown + Copy + Owned, Period: Key + Ordered + Shown + Copy + Owned>(

@@ -71,7 +71,7 @@ spec fn is_paired<Item, Series: Key, Period: Key + Ordered>(
     and has_groups_before_gap(pair.counterpart, groups, pair.series, candidates, policy)
 }
 
-spec fn is_choice_of<Period: Ordered>(
+internal spec fn is_choice_of<Period: Ordered>(
   choice: Choice<Period>,
   candidates: [Period],
   policy: Policy,

@@ -317,7 +317,7 @@ proof fn chooses_by_policy<Period: Key + Ordered + Shown + Copy + Owned>(
   }
 }
 
-spec fn are_planned<Series, Period: Key + Owned>(
+internal spec fn are_planned<Series, Period: Key + Owned>(
   entries: [Entry<Series, Period>],
   plan: Plan<Period>,
 ) -> Bool {
@@ -327,7 +327,7 @@ spec fn are_planned<Series, Period: Key + Owned>(
   }
 }
 
-proof fn planned_are_consistent<Series, Period: Key + Ordered + Shown + Copy + Owned>(
+internal proof fn planned_are_consistent<Series, Period: Key + Ordered + Shown + Copy + Owned>(
   entries: [Entry<Series, Period>],
   plan: Plan<Period>,
   span: [Period],

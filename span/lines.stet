@@ -19,11 +19,11 @@ internal type Side =
   // An earlier item beyond the matching cutoff. It counts nowhere, and only explains a gap.
   | beyond_cutoff
 
-fn Entry.line_key<Series: Copy, Period: Copy + Owned>(self) -> (Series, Period) {
+internal fn Entry.line_key<Series: Copy, Period: Copy + Owned>(self) -> (Series, Period) {
   (@series, @comparison.period)
 }
 
-fn Entry.counts(self) -> Bool { @side != :beyond_cutoff }
+internal fn Entry.counts(self) -> Bool { @side != :beyond_cutoff }
 
 // `is_within` says whether an earlier item is within the matching cutoff of the period that chose
 // it.

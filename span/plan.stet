@@ -16,7 +16,9 @@ internal data Plan<Period: Key + Owned> {
   earlier: Map<Period, Frozen<Comparison<Period>>>,
 }
 
-fn Plan.includes(self, period: Period) -> Bool { @current.has(period) or @earlier.has(period) }
+internal fn Plan.includes(self, period: Period) -> Bool {
+  @current.has(period) or @earlier.has(period)
+}
 
 fn plan_span<Period: Key + Ordered + Shown + Copy + Owned>(
   span: [Period],

@@ -97,6 +97,8 @@ internal spec fn is_report_of<Series: Ordered + Copy, Period: Ordered + Copy + O
   entries: [Entry<Series, Period>],
   is_incomplete: fn(Series, Period) -> Bool,
 ) -> Bool {
+  opaque
+
   are_lines_of(report.lines, entries, is_incomplete)
     and has_totals_of(report, postings_of(entries, is_incomplete))
 }
@@ -115,6 +117,8 @@ internal spec fn has_large_sum<Series: Ordered + Copy, Period: Ordered + Copy + 
   entries: [Entry<Series, Period>],
   is_incomplete: fn(Series, Period) -> Bool,
 ) -> Bool {
+  opaque
+
   has_large_line(entries) or has_any_large_total(postings_of(entries, is_incomplete))
 }
 
@@ -292,6 +296,8 @@ internal spec fn is_plan_of<Period: Key + Ordered + Shown + Copy + Owned>(
   step_back: fn(Period) -> List<Period>,
   policy: Policy,
 ) -> Bool {
+  opaque
+
   are_comparisons_of(plan.current, span, step_back, policy)
     and (every period in span {
       every earlier in step_back(period) {
@@ -325,6 +331,8 @@ pub spec fn is_span_refused<Period: Key + Ordered + Shown + Copy + Owned>(
   step_back: fn(Period) -> List<Period>,
   policy: Policy,
 ) -> Bool {
+  opaque
+
   any period in span {
     is_step_refused(period, step_back(period), policy)
       or any earlier in step_back(period) { is_chosen_twice(earlier, span, step_back, policy) }
@@ -352,10 +360,60 @@ internal spec fn has_several_items<Item: Copy, Series: Key + Ordered + Shown + C
   plan: Plan<Period>,
   policy: Policy,
 ) -> Bool {
+  opaque
+
   policy.several_items == :refuse and any item in items {
     (series, period) = key_of(item)
     plan.includes(period) and items_at(items, key_of, series, period).size > 1
   }
+}
+
+internal spec fn has_bad_item_to_date<Item: Copy, Series: Key + Ordered + Shown + Copy + Owned, Period: Key + Ordered + Shown + Copy + Owned>(
+  items: [Item],
+  key_of: fn(Item) -> (Series, Period),
+  plan: Plan<Period>,
+  policy: Policy,
+  cutoff: Cutoff<Period>,
+  elapsed_at: fn(Item) -> Int,
+  length_of: fn(Period) -> Size,
+) -> Bool {
+  opaque
+
+  included = items.filter(item => plan.includes(key_of(item).1))
+  so_far = items.filter(item => is_reached(cutoff, key_of(item).1, elapsed_at(item)))
+  has_stray_time(included, key_of, cutoff, elapsed_at, length_of)
+    or has_several_items(so_far, key_of, plan, policy)
+}
+
+internal spec fn whole_entries<Item: Copy, Series: Key + Ordered + Shown + Copy + Owned, Period: Key + Ordered + Shown + Copy + Owned>(
+  items: [Item],
+  key_of: fn(Item) -> (Series, Period),
+  amount_of: fn(Item) -> Int,
+  plan: Plan<Period>,
+) -> [Entry<Series, Period>] {
+  opaque
+
+  entries_of(items, key_of, amount_of, plan, (_, _) => true)
+}
+
+internal spec fn entries_to_date<Item: Copy, Series: Key + Ordered + Shown + Copy + Owned, Period: Key + Ordered + Shown + Copy + Owned>(
+  items: [Item],
+  key_of: fn(Item) -> (Series, Period),
+  amount_of: fn(Item) -> Int,
+  plan: Plan<Period>,
+  cutoff: Cutoff<Period>,
+  elapsed_at: fn(Item) -> Int,
+  length_of: fn(Period) -> Size,
+) -> [Entry<Series, Period>] {
+  opaque
+
+  entries_of(
+    items.filter(item => is_reached(cutoff, key_of(item).1, elapsed_at(item))),
+    key_of,
+    amount_of,
+    plan,
+    (item, period) => is_matched(cutoff, period, key_of(item).1, elapsed_at(item), length_of),
+  )
 }
 
 // An item has at most one entry on each side.
@@ -399,6 +457,8 @@ pub spec fn is_matched<Period: Equal>(
   elapsed: Int,
   length_of: fn(Period) -> Size,
 ) -> Bool {
-  is_unfinished = period == cutoff.period and cutoff.elapsed < length_of(period)
+  opaque
+
+  is_unfinished = period == cutoff.period and cutoff.elapsed < length_of(cutoff.period)
   not is_unfinished or elapsed <= matching_point(cutoff, earlier, length_of)
 }

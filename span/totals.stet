@@ -12,7 +12,7 @@ internal data Posting<Series, Period> {
   amount: Int,
 }
 
-fn Entry.posted_as<Series: Copy, Period: Copy + Owned>(
+internal fn Entry.posted_as<Series: Copy, Period: Copy + Owned>(
   self,
   kind: Kind,
 ) -> Posting<Series, Period> {
