@@ -1,11 +1,11 @@
 // This file is only here for its proofs. A generic function is proved for the types and functions
 // that it's given, so here the calendar is a table, which can describe any calendar at all.
 
-part proofs/shuffling, proofs/span_rows, span/proved
+part proofs/shuffling, proofs/span_rows, proofs/span_shuffling, span/proved
 
 import ./lookback {
-  Comparison, Counterpart, Cutoff, Entry, Line, Pair, Plan, Policy, Posting, Report, Side, Sums,
-  Totals,
+  Choice, Comparison, Counterpart, Cutoff, Entry, Line, Pair, Plan, Policy, Posting, Report, Side,
+  Sums, Totals,
 }
 
 pub data Row { series: Int, period: Int, elapsed: Int, value: Int }

@@ -270,3 +270,34 @@ pub spec fn adds_up(totals: Totals, side: fn(Sums) -> Int) -> Bool {
       + side(totals.earlier_only)
       + side(totals.incomplete)
 }
+
+// Shuffling the rows or the span changes neither whether it's refused, nor anything in its report.
+pub proof fn shuffling_changes_no_report(
+  rows: [Row],
+  shuffled: [Row],
+  request: Request,
+  other: Request,
+) {
+  require is_permutation(rows, shuffled), is_reordered(request, other)
+
+  spec first = compare_span(rows, request)
+  spec second = compare_span(shuffled, other)
+  claim if first fails _ { second fails _ }
+  claim if first succeeds and second succeeds { first == second }
+
+  if second succeeds {
+    refusal_has_no_answer(second, rows, shuffled, request, other)
+  }
+
+  if first succeeds and second succeeds {
+    same_answer(first, second, rows, shuffled, request, other)
+  }
+}
+
+pub spec fn is_reordered(request: Request, other: Request) -> Bool {
+  is_permutation(request.span, other.span)
+    and identical(request.calendar, other.calendar)
+    and request.policy == other.policy
+    and request.cutoff == other.cutoff
+    and identical(request.incomplete, other.incomplete)
+}
