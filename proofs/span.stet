@@ -52,9 +52,6 @@ internal proof fn same_amounts<T: Exact>(
   spec mine = a.filter(is_wanted).map(amount_of)
   spec theirs = b.filter(is_wanted).map(amount_of)
   claim mine.size == theirs.size and mine.sum() == theirs.sum()
-
-  permutation_filter(a, b, is_wanted)
-  permutation_map(a.filter(is_wanted), b.filter(is_wanted), amount_of)
 }
 
 internal proof fn same_totals<Series, Period>(
@@ -148,23 +145,6 @@ spec fn posted_for<Series: Ordered + Copy, Period: Ordered + Copy + Owned>(
   postings_of(entries, is_incomplete).filter(posting => keys.has((posting.series, posting.period)))
 }
 
-proof fn filter_either<T: Exact>(
-  xs: [T],
-  first: fn(T) -> Bool,
-  second: fn(T) -> Bool,
-  either: fn(T) -> Bool,
-) {
-  require every x in xs {
-    either(x) == (first(x) or second(x)) and not (first(x) and second(x))
-  }
-
-  claim is_permutation(xs.filter(first) + xs.filter(second), xs.filter(either))
-
-  filter_twice(xs, either, first, first)
-  filter_twice(xs, either, second, second)
-  permutation_partition(xs.filter(either), first, second)
-}
-
 internal proof fn filter_after_map<T: Exact, U: Exact>(
   xs: [T],
   f: fn(T) -> U,
@@ -205,14 +185,7 @@ proof fn posted_line_by_line<Series: Ordered + Copy, Period: Ordered + Copy + Ow
 
   if keys.last() is some(last) {
     spec before = keys[..keys.size - 1]
-    spec all = postings_of(entries, is_incomplete)
     posted_line_by_line(before, entries, is_incomplete)
-    filter_either(
-      all,
-      posting => before.has((posting.series, posting.period)),
-      posting => (posting.series, posting.period) == last,
-      posting => keys.has((posting.series, posting.period)),
-    )
     postings_of_one_line(last, entries, is_incomplete)
   }
 }
@@ -262,12 +235,6 @@ proof fn posted_under_its_line<Series: Ordered + Copy, Period: Ordered + Copy + 
     own.filter(entry => entry.counts()).map(entry => entry.posted_as(line.kind)),
     posted_at(first.line_key(), entries, is_incomplete),
   )
-
-  map_same(
-    own.filter(entry => entry.counts()),
-    entry => entry.posted_as(line.kind),
-    entry => posting_of(entry, entries, is_incomplete),
-  )
 }
 
 proof fn all_are_posted<Series: Ordered + Copy, Period: Ordered + Copy + Owned>(
@@ -286,10 +253,6 @@ proof fn all_are_posted<Series: Ordered + Copy, Period: Ordered + Copy + Owned>(
   )
 
   posted_line_by_line(keys, entries, is_incomplete)
-  filter_all(
-    postings_of(entries, is_incomplete),
-    posting => keys.has((posting.series, posting.period)),
-  )
 }
 
 proof fn chooses_by_policy<Period: Key + Ordered + Shown + Copy + Owned>(
@@ -336,8 +299,4 @@ internal proof fn planned_are_consistent<Series, Period: Key + Ordered + Shown +
 ) {
   require is_plan_of(plan, span, step_back, policy), are_planned(entries, plan)
   claim are_consistent(entries)
-
-  prove every entry in entries {
-    plan.current.get(entry.comparison.period) is some(own) and identical(own, entry.comparison)
-  }
 }

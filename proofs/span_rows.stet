@@ -94,12 +94,6 @@ proof fn same_word<K: Ordered + Copy + Owned>(
     }
   }
 
-  prove every entry in entries {
-    own = lookback.on_line(entries, entry.line_key())
-    lookback.kind_of(entry.series, entry.comparison, own, word)
-      == lookback.kind_of(entry.series, entry.comparison, own, other)
-  }
-
   prove identical(lookback.postings_of(entries, word), lookback.postings_of(entries, other))
 }
 
@@ -564,8 +558,6 @@ proof fn postings_are_paired(entries: [Entry<Int, Int>], is_incomplete: fn(Int, 
     if entry.comparison.choice is :chosen(periods) {
       prove lookback.has_items_by_cutoff(own, periods[0])
     }
-
-    prove any other in own { other.counts() and other.side != entry.side }
   }
 }
 

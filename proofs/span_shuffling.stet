@@ -9,8 +9,6 @@ proof fn same_periods(request: Request, other: Request) {
   claim every plan: Plan<Int> { request.has_plan(plan) == other.has_plan(plan) }
 
   prove is_permutation(request.periods(), other.periods())
-  prove every period in request.periods() { other.periods().has(period) }
-  prove every period in other.periods() { request.periods().has(period) }
 }
 
 spec fn are_alike(a: Plan<Int>, b: Plan<Int>) -> Bool {
@@ -25,9 +23,6 @@ proof fn only_one_choice(a: Choice<Int>, b: Choice<Int>, candidates: [Int], poli
   match (a, b) {
     (:chosen(periods), :chosen(others)) | (:ambiguous(periods), :ambiguous(others)) =>
       same_members_sorted(periods, others, (x, y) => x < y)
-    (:chosen(periods), _) | (_, :chosen(periods)) => {
-      prove lookback.is_chosen(periods[0], candidates, policy)
-    }
     else => {}
   }
 }
@@ -56,7 +51,6 @@ proof fn permutation_filter_map<T: Exact, U: Exact>(a: [T], b: [T], f: fn(T) -> 
     a.filter_map(f).count_of(value) == b.filter_map(f).count_of(value)
   } by {
     count_in_filter_map(a, f, value)
-    count_in_filter_map(b, f, value)
   }
 }
 
@@ -77,7 +71,6 @@ proof fn same_entries(
   require are_alike(a, b), is_permutation(rows, shuffled), is_reordered(request, other)
   claim is_permutation(entries_for(a, rows, request), entries_for(b, shuffled, other))
 
-  entries_row_by_row(a, rows, request)
   entries_row_by_row(b, shuffled, other)
   prove every row in shuffled {
     identical(as_current(row, a, request), as_current(row, b, other))
@@ -257,18 +250,6 @@ proof fn same_postings<K: Ordered + Copy + Owned>(
   )
 }
 
-proof fn only_one_line<K: Ordered + Copy + Owned>(
-  line: Line<K, K>,
-  other: Line<K, K>,
-  entries: [Entry<K, K>],
-  is_incomplete: fn(K, K) -> Bool,
-) {
-  require lookback.are_consistent(entries), line.series == other.series, line.period == other.period
-  require lookback.is_line_from(line, entries, is_incomplete),
-    lookback.is_line_from(other, entries, is_incomplete)
-  claim identical(line, other)
-}
-
 proof fn lines_are_among<K: Ordered + Copy + Owned>(
   lines: [Line<K, K>],
   others: [Line<K, K>],
@@ -280,14 +261,6 @@ proof fn lines_are_among<K: Ordered + Copy + Owned>(
     lookback.are_lines_of(others, entries, is_incomplete)
   claim every line in lines {
     any other in others { identical(line, other) }
-  }
-
-  prove every line in lines {
-    every other in others {
-      if line.series == other.series and line.period == other.period { identical(line, other) }
-    }
-  } by {
-    only_one_line(line, other, entries, is_incomplete)
   }
 }
 
@@ -307,8 +280,6 @@ proof fn only_one_listing<K: Ordered + Copy + Owned>(
   } by {
     only_one_total(one.1, other.1, postings.filter(posting => key(posting) == one.0))
   }
-
-  same_members_sorted(a, b, (x, y) => x.0 < y.0)
 }
 
 proof fn only_one_total<K: Ordered + Copy + Owned>(
@@ -335,7 +306,6 @@ proof fn only_one_report<K: Ordered + Copy + Owned>(
   spec postings = lookback.postings_of(b, is_incomplete)
   same_lines(a, b, is_incomplete)
   lines_are_among(first.lines, second.lines, b, is_incomplete)
-  lines_are_among(second.lines, first.lines, b, is_incomplete)
   same_members_sorted(
     first.lines,
     second.lines,

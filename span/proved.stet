@@ -90,19 +90,12 @@ fn compare_whole_span(
     is_incomplete,
   )
 
-  prove not request.is_refused()
   prove every plan: Plan<Int> {
     if request.has_plan(plan)
         and not are_rows_refused(plan, rows, request)
         and lookback.is_report_of(report, entries_for(plan, rows, request), is_incomplete) {
       is_answer_by(plan, report, rows, request)
     }
-  } by {
-    same_word(
-      entries_for(plan, rows, request),
-      is_incomplete,
-      (series, period) => request.is_incomplete(series, period),
-    )
   }
 
   report
