@@ -1,5 +1,5 @@
 # lookback
-A Stet package that pairs each item with its counterpart from an earlier period. Looking twelve rows back gives last year's figure only if no month is missing. This finds the counterpart by series and period instead, says so when there's none, and compares a period that's only partly over with the same portion of the earlier one.
+A Stet package that pairs each item with its counterpart from an earlier period. Looking twelve rows back gives last year's figure only if no month is missing. This finds the counterpart by series and period instead, says so when there's none, and compares a period that's only partly over with the same portion of the earlier one. It also [totals a span of periods](#totals-for-a-span), such as a year to date, overall and like for like.
 
 Add it with `stet add DIR reports/lookback`, where DIR is this folder. Then this is a whole program:
 
@@ -57,6 +57,8 @@ A period's `<` has to mean "earlier", or `compare_to_date` leaves out the wrong 
 
 A period counts as present if it has any item. The package can't tell that a month of daily sales lacks some of its days.
 
+Don't add up pairs to get a total, since a series with no current item gets no pair. Total a span instead.
+
 ## Calendars and policies
 `step_back` takes a period and returns a list of the earlier ones that correspond to it: usually one, but maybe none or several. Write your own for a fiscal calendar, or pass one from `calendars`:
 
@@ -85,6 +87,88 @@ If a period that the policy chose has no items, the counterpart is missing, even
 
 Items beyond the cutoff get no pair. If the whole period has elapsed, it's compared with the whole of the earlier one, even a longer one. A pair or a part that was cut says where in its `cutoff` field. Several earlier periods are each cut by themselves, so with `:together`, three days of week 52 can be compared with three of week 52 and three of week 53.
 
+## Totals for a span
+`compare_span` takes what `compare` does, and `compare_span_to_date` takes what `compare_to_date` does. Each then takes three more arguments, of which the two functions have to be pure:
+
+- `span` is the periods to report, in any order. One named twice counts once, and those after the cutoff's period are ignored.
+- `amount_of` gives an item's amount, which can be any Int.
+- `is_incomplete` takes a series and a period, and gives your word on whether some of that data is lacking.
+
+Here is a year to date, in which Mill closed last June, and Dock opened last March 8:
+
+```stet
+import reports/lookback { Cutoff, Policy, Sums }
+import time { Date, YearMonth }
+import reports/lookback/calendars
+
+data Sale { store: Text, day: Date, amount: Int }
+
+// A store takes 100 a day in 2026, and 110 in 2027.
+fn daily(store: Str, first: Date, last: Date) -> List<Sale> {
+  first.through(last)
+    .map(day => Sale { store, day, amount: if day.year == 2026 { 100 } else { 110 } })
+}
+
+fn figure(sum: Int?) -> Text { sum.map(n => n.with_commas()) else "missing" }
+
+fn show(title: Str, sums: Sums) {
+  Console.print("{title}: {figure(sums.current)} against {figure(sums.earlier)}")
+}
+
+fn main() {
+  start = Date { year: 2026, month: 1, day: 1 }
+  dock_opened = Date { year: 2026, month: 3, day: 8 }
+  today = Date { year: 2027, month: 3, day: 10 }
+  sales = daily("Quay", start, today)
+    + daily("Mill", start, Date { year: 2026, month: 6, day: 30 })
+    + daily("Dock", dock_opened, today)
+
+  report = lookback.compare_span_to_date(
+    sales,
+    sale => (sale.store, sale.day.year_month()),
+    calendars.same_month_last_year,
+    Policy { no_period: :report, several_periods: :report, several_items: :together },
+    Cutoff { period: today.year_month(), elapsed: today.day, portion: :same_time },
+    sale => sale.day.day,
+    calendars.days_in_month,
+    List.filled_by(12, i => YearMonth { year: today.year, month: i + 1 }),
+    sale => sale.amount,
+    (store, month) => store == "Dock" and month == dock_opened.year_month(),
+  )
+
+  show("Like for like", report.totals.like_for_like)
+  show("This year only", report.totals.current_only)
+  show("Last year only", report.totals.earlier_only)
+  show("Incomplete", report.totals.incomplete)
+  show("Overall", report.totals.all)
+}
+```
+```
+Like for like: 7,590 against 6,900
+This year only: 6,490 against missing
+Last year only: missing against 6,900
+Incomplete: 1,100 against 300
+Overall: 15,180 against 14,100
+```
+
+The report's `lines` has one for each period of the span and each series that has an item on either side by the cutoff, sorted by series and then by period. A line has its `current` sum, which may be none, and its `counterpart`. That's `:found(periods, sum)`, or is `:missing` or `:ambiguous` as a pair's would be.
+
+| A line's `kind` | Means |
+|-|-|
+| `:like_for_like` | It has current items, its counterpart is found, and you call none of those periods incomplete |
+| `:current_only` | It has no earlier items, as also where the step gives no period or the policy reports several |
+| `:earlier_only` | It has no current items, and its counterpart is found |
+| `:incomplete` | Any other. If only some of several periods taken together have items, the counterpart is missing, but those items count in this kind's earlier total |
+
+The report's `totals` has a `current` and an `earlier` sum for each kind, and for `all` together. `by_series` and `by_period` have the same for each series and each period that has a line, in order. A total of no items is none, and never zero.
+
+**A period that's neither in the span nor chosen is in no total.** So if you compare 2025's dates with the same dates last year, even `all` leaves out February 29, 2024. A period that's both in the span and chosen counts once on each side.
+
+The step is checked, and the policy applied, for each period of the span, with items or without, and for no other. Only the items in those periods and their chosen ones are checked. There are two more refusals:
+
+- `:chosen_twice` names the oldest period that two periods of the span chose, since it would count twice.
+- `:sum_too_large` means that a sum in the report wouldn't fit in an Int. Sums are exact, so one that's only too large along the way isn't refused.
+
 ## What's proved
 In both `compare` and `compare_to_date`:
 
@@ -96,6 +180,15 @@ In both `compare` and `compare_to_date`:
 - A call is refused only for what the policy refuses, a step that doesn't go back, or an elapsed time outside its period, and always for those. The reason that it gives is true of the series and the period that it names.
 - Shuffling the input doesn't change whether the call is refused. Nor does it change a pairing, a cutoff, the reason for a gap or a list of ambiguous periods. Within a period, items keep their input order.
 
+In both `compare_span` and `compare_span_to_date`:
+
+- Each item in the span, and each in a chosen earlier period, counts exactly once on its side, under its line's kind. One that's beyond its cutoff, or in any other period, counts nowhere.
+- The lines, their order, their kinds and their counterparts are just those described above.
+- Each sum is exact, and is none exactly when it has no items. The four kinds add up to `all`, for the whole span and for each series and period.
+- A like-for-like line has its own series' items in its period and in every chosen one. No like-for-like total has just one side.
+- A call is refused only for the reasons above, and always for those.
+- Shuffling the items or the span changes nothing in the report, nor whether the call is refused.
+
 In `calendars`, for the years 0 to 9999:
 
 - Each step gives just the month, date or weeks that its name says. It gives none only where the calendar has run out, for February 29 in `same_date_last_year`, and for week 53 in the two `same_week` steps.
@@ -106,12 +199,15 @@ In `calendars`, for the years 0 to 9999:
 Nothing in the package panics, so a program that says `must not panic` can use it.
 
 ### Where the proofs stop
-The comparisons are generic, but their answers are proved for one case: Int series and periods, with any table of steps and lengths (proved.stet). Apart from shuffling and `Counterpart.items`, they're also proved for the demo's two calls.
+The comparisons are generic, but their answers are proved for one case: Int series and periods, with any table of steps, lengths and incomplete periods (proved.stet and span/proved.stet). Apart from shuffling and `Counterpart.items`, the pairs are also proved for demo/main.stet's two calls. For demo/year_to_date.stet, so are the lines, the totals and when it's refused.
 
 Your own functions are taken at their word. Every call checks that a step goes back and that a time is within its period, but nothing can tell that a step names the wrong earlier period. One of your functions can still panic, and a call can run out of memory.
 
 ### What's only tested
 - Which refusal is given when several are due, and that shuffling doesn't change it.
-- The wording of the six refusals, and how a week prints.
+- Which refusal a span is given even when only one is due, and the series and period that it names.
+- The wording of the eight refusals, and how a week prints.
 
 The tests also compare every answer and refusal with a slow model, on made-up calendars that have wrong steps, stray times and periods of length 0. And they run 1.4 million items through the package. That takes about 5 seconds and 1 GB, since a result holds copies of its items. Each pair has its own copy of its counterpart, so comparing 20,000 periods with one base period of 20,000 Ints takes 3 GB.
+
+A span of a million items takes 2 to 5 seconds and 0.7 GB. That's tested with many series, with many periods, with many of both, and with 500,000 periods taken together. Each ambiguous line has its own copy of the list of periods.
