@@ -1,7 +1,10 @@
 # Notes
 
 ## Open questions about the spec
-None.
+1. What if two versions of a figure share its highest revision? The ticket says to keep "the one" with
+   the highest. Keeping the first or the last would break rules 3 and 9, and keeping both would break
+   rule 10. For now, if they're equal in every field, they're a repeat, and count once. If they differ,
+   they're a tie, and the call is refused, whatever the policy. Would you rather have a tie reported?
 
 ## Rules that must always hold
 1. My figure is only ever compared with the same series, in the period that my calendar and my policy
@@ -18,6 +21,9 @@ None.
 8. Like-for-like totals cover the same series and corresponding periods on both sides, and nothing
    missing ever passes for zero.
 9. Shuffling my items or my span changes no line, total or refusal.
+10. When I ask for the newest, a figure that was corrected counts once, in its newest version.
+11. A dropped version is in no pair, line or total. It isn't checked, and "my items" in the rules above
+    are those that are kept.
 
 ## Other rules
 ### In every comparison
@@ -58,3 +64,12 @@ None.
   whose step is refused, a period chosen twice, an item outside its period, several items, and a sum
   that's too large. The steps come before the items because they decide which items are checked. Of
   several items at fault, the first series and period is named.
+
+### With the newest alone
+- A correction that moves a figure to another series or period makes a second figure, and both are kept.
+- A tie is only refused in a period whose items are checked, so not after the cutoff's period, nor in
+  one that a span doesn't take in. It's refused there even if both versions lie beyond a cutoff.
+- A tie comes just before an item outside its period in the order of refusals, because it decides which
+  items are checked. Of several ties, the first series, period and reference is named.
+- A repeat keeps the place of its first copy among a period's items.
+- If there's a tie that a span doesn't take in, the span's steps are asked for twice.
