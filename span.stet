@@ -121,7 +121,7 @@ pub fn compare_span_to_date<Item: Copy, Series: Key + Ordered + Shown + Copy + O
   }
 
   length = length_of(cutoff.period)
-  if not (0 <= cutoff.elapsed <= length) { fail :cutoff_outside("{cutoff.period}") }
+  cutoff.check(length)
 
   plan = plan_span(span.filter(period => period <= cutoff.period), step_back, policy)
   prove is_plan_of(plan, reached, step_back, policy)

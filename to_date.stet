@@ -107,10 +107,8 @@ pub fn compare_to_date<Item: Copy, Series: Key + Ordered + Shown + Copy + Owned,
       )
   }
 
-  // A time outside its period was measured from the wrong start or in the wrong unit. Carrying on
-  // would quietly put items on the wrong side of a cutoff.
   length = length_of(cutoff.period)
-  if not (0 <= cutoff.elapsed <= length) { fail :cutoff_outside("{cutoff.period}") }
+  cutoff.check(length)
   check_item_times(items, key_of, cutoff, elapsed_at, length_of)
 
   var pairs = compare_so_far(items, key_of, step_back, policy, cutoff, elapsed_at)
@@ -184,6 +182,12 @@ pub fn compare_to_date<Item: Copy, Series: Key + Ordered + Shown + Copy + Owned,
   }
 
   pairs
+}
+
+// A time outside its period was measured from the wrong start or in the wrong unit. Carrying on
+// would quietly put items on the wrong side of a cutoff.
+internal fn Cutoff.check<Period: Shown>(self, length: Size) fails Refusal {
+  if not (0 <= @elapsed <= length) { fail :cutoff_outside("{@period}") }
 }
 
 fn check_item_times<Item: Copy, Series: Ordered + Shown + Copy + Owned, Period: Ordered + Shown + Copy + Owned>(
