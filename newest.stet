@@ -8,7 +8,7 @@ pub module
 
 must not panic
 
-import ./lookback { Cutoff, Pair, Policy, Refusal }
+import ./lookback { Cutoff, Pair, Policy, Refusal, Report }
 
 // Why a call was refused: two versions of this figure differ, and share its highest revision.
 // Keeping both would count it twice, and keeping either would be a guess.
@@ -51,6 +51,46 @@ pub fn compare_to_date<Item: Equal + Copy, Series: Key + Ordered + Shown + Copy 
   (kept, ties) = keep_newest(items, item => (key_of(item), reference_of(item)), revision_of)
   refuse_ties(ties, period => period <= cutoff.period)
   lookback.compare_to_date(kept, key_of, step_back, policy, cutoff, elapsed_at, length_of)
+}
+
+// Like `lookback.compare_span`, with the newest version of each figure alone.
+pub fn compare_span<Item: Equal + Copy, Series: Key + Ordered + Shown + Copy + Owned, Period: Key + Ordered + Shown + Copy + Owned, Reference: Key + Ordered + Shown + Copy + Owned>(
+  items: [Item],
+  key_of: pure fn(Item) -> (Series, Period),
+  step_back: fn(Period) -> List<Period>,
+  policy: Policy,
+  span: [Period],
+  amount_of: pure fn(Item) -> Int,
+  is_incomplete: pure fn(Series, Period) -> Bool,
+  reference_of: pure fn(Item) -> Reference,
+  revision_of: pure fn(Item) -> Int,
+) -> Report<Series, Period> fails Refusal | Tie {
+  (kept, ties) = keep_newest(items, item => (key_of(item), reference_of(item)), revision_of)
+  refuse_ties_in_span(ties, span, step_back, policy)
+  lookback.compare_span(kept, key_of, step_back, policy, span, amount_of, is_incomplete)
+}
+
+// Like `lookback.compare_span_to_date`. Here too, the cutoff applies to what's kept.
+pub fn compare_span_to_date<Item: Equal + Copy, Series: Key + Ordered + Shown + Copy + Owned, Period: Key + Ordered + Shown + Copy + Owned, Reference: Key + Ordered + Shown + Copy + Owned>(
+  items: [Item],
+  key_of: pure fn(Item) -> (Series, Period),
+  step_back: fn(Period) -> List<Period>,
+  policy: Policy,
+  cutoff: Cutoff<Period>,
+  elapsed_at: pure fn(Item) -> Int,
+  length_of: pure fn(Period) -> Size,
+  span: [Period],
+  amount_of: pure fn(Item) -> Int,
+  is_incomplete: pure fn(Series, Period) -> Bool,
+  reference_of: pure fn(Item) -> Reference,
+  revision_of: pure fn(Item) -> Int,
+) -> Report<Series, Period> fails Refusal | Tie {
+  cutoff.check(length_of(cutoff.period))
+  (kept, ties) = keep_newest(items, item => (key_of(item), reference_of(item)), revision_of)
+  refuse_ties_in_span(ties, span.filter(period => period <= cutoff.period), step_back, policy)
+  lookback.compare_span_to_date(
+    kept, key_of, step_back, policy, cutoff, elapsed_at, length_of, span, amount_of, is_incomplete,
+  )
 }
 
 // Returns the newest version of each figure, in the input's order, and the figures that are tied.
@@ -98,4 +138,17 @@ fn refuse_ties<Series: Ordered + Shown + Copy + Owned, Period: Ordered + Shown +
   if checked.min() is some(((series, period), reference)) {
     fail Tie { series: "{series}", period: "{period}", reference: "{reference}" }
   }
+}
+
+fn refuse_ties_in_span<Series: Ordered + Shown + Copy + Owned, Period: Key + Ordered + Shown + Copy + Owned, Reference: Ordered + Shown + Copy + Owned>(
+  ties: [((Series, Period), Reference)],
+  span: [Period],
+  step_back: fn(Period) -> List<Period>,
+  policy: Policy,
+) fails Refusal | Tie {
+  // The comparison plans the span for itself, so this only asks for the steps if it has to.
+  if ties.is_empty() { return }
+
+  plan = lookback.plan_span(span, step_back, policy)
+  refuse_ties(ties, period => plan.includes(period))
 }

@@ -20,7 +20,7 @@ internal fn Plan.includes(self, period: Period) -> Bool {
   @current.has(period) or @earlier.has(period)
 }
 
-fn plan_span<Period: Key + Ordered + Shown + Copy + Owned>(
+internal fn plan_span<Period: Key + Ordered + Shown + Copy + Owned>(
   span: [Period],
   step_back: fn(Period) -> List<Period>,
   policy: Policy,

@@ -1,4 +1,4 @@
-import lookback { Cutoff, Pair, Policy }
+import lookback { Cutoff, Pair, Policy, Report, Sums }
 import time { Date, YearMonth }
 import lookback/calendars
 import lookback/newest { Tie }
@@ -128,4 +128,102 @@ type Reading { place: Str, level: F64 }
 test "a lone version is never tied with itself" {
   readings = [Reading { place: "Quay", level: 0.0 / 0.0 }]
   expect newest.compare(readings, _ => (0, 1), _ => [0], one_each, _ => 0, _ => 1).size == 1
+}
+
+fn january_report(sales: [Sale], policy: Policy = one_each) -> Report<Text, YearMonth> {
+  newest.compare_span(
+    sales,
+    key_of,
+    calendars.same_month_last_year,
+    policy,
+    [month(2027, 1)],
+    sale => sale.amount,
+    (_, _) => false,
+    sale => sale.reference,
+    sale => sale.revision,
+  )
+}
+
+fn march_report(
+  sales: [Sale],
+  policy: Policy = one_each,
+  span: [YearMonth] = [month(2027, 3)],
+) -> Report<Text, YearMonth> {
+  newest.compare_span_to_date(
+    sales,
+    key_of,
+    calendars.same_month_last_year,
+    policy,
+    march_10,
+    sale => sale.day,
+    calendars.days_in_month,
+    span,
+    sale => sale.amount,
+    (_, _) => false,
+    sale => sale.reference,
+    sale => sale.revision,
+  )
+}
+
+fn sums(current: Int, earlier: Int) -> Sums { Sums { current, earlier } }
+
+test "revisions needn't start at 1, be in order or follow on" {
+  sales = [
+    total("Quay", 2027, 120, -1),
+    total("Quay", 2027, 130, 10),
+    total("Quay", 2027, 125, 9),
+    total("Quay", 2026, 100),
+    total("Mill", 2027, 80),
+    total("Mill", 2026, 70, 3),
+  ]
+
+  expect january_report(sales).totals.like_for_like == sums(210, 170)
+}
+
+test "a correction to zero is a figure like any other" {
+  sales = [total("Quay", 2027, 120), total("Quay", 2026, 100), total("Quay", 2026, 0, 2)]
+  expect january_report(sales).totals.like_for_like == sums(120, 0)
+}
+
+expect march_report(corrected_days(), together).totals.like_for_like == sums(1140, 990)
+
+test "an old version doesn't stand in for one that's beyond the matching cutoff" {
+  current = receipt(8, 2027, 5, 110)
+  report = march_report([current, receipt(7, 2026, 9, 80), receipt(7, 2026, 12, 80, 2)])
+  expect report.lines.map(line => (line.kind, line.counterpart))
+    == [(:current_only, :missing(:nothing_by_cutoff(month(2026, 3))))]
+
+  swapped = march_report([current, receipt(7, 2026, 9, 80, 2), receipt(7, 2026, 12, 80)])
+  expect swapped.totals.like_for_like == sums(110, 80)
+}
+
+test "a dropped version isn't checked, and the policy for several items applies to what's kept" {
+  var sales: List<Sale> = [
+    receipt(7, 2026, 9, 80),
+    receipt(8, 2027, 40, 110),
+    receipt(8, 2027, 4, 110, 2),
+  ]
+  expect march_report(sales).totals.like_for_like == sums(110, 80)
+
+  sales.push(receipt(9, 2027, 6, 50))
+  expect march_report(sales) fails :several_items("Quay", "2027-03")
+}
+
+test "a tie on either side of a span is refused" {
+  year = each(2026, 2027)
+  expect january_report([total("Quay", year, 100), total("Quay", year, 105)], together) fails Tie(
+    tie
+  ) and tie.period == "{year}-01"
+  expect march_report([receipt(7, year, 5, 80), receipt(7, year, 12, 80)], together) fails Tie(tie)
+    and tie.period == "{year}-03"
+}
+
+test "a tie that a span doesn't take in changes nothing" {
+  sales: List<Sale> = [total("Quay", 2027, 120), total("Quay", 2026, 100)]
+  year = each(2025, 2028)
+  tied = sales + [total("Quay", year, 90), total("Quay", year, 95)]
+  expect january_report(tied) == january_report(sales)
+
+  span = [month(2027, 1), month(2028, 1)]
+  expect march_report(tied, span: span).totals.all == sums(120, 100)
 }
