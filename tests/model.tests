@@ -18,7 +18,7 @@ pub data WrongStep { period: Period, is_ahead: Bool, is_first: Bool }
 pub data Calendar { steps: [Step; 5], lengths: [Length; 5], wrong_step: WrongStep? }
 pub data Row { series: Int, period: Int, elapsed: Int, id: Int }
 
-type Pairs = List<Pair<Row, Int, Int>>
+pub type Pairs = List<Pair<Row, Int, Int>>
 
 pub fn Calendar.step_back(self, period: Int) -> List<Int> {
   distances: List<Int> = match @steps[period] {
@@ -75,7 +75,7 @@ fn actual(rows: [Row], calendar: Calendar, policy: Policy, cutoff: Cutoff<Int>?)
 pub fn key_of(row: Row) -> (Int, Int) { (row.series, row.period) }
 
 // Fails with the first refusal that's due, in the order that NOTES.md gives.
-fn model(rows: [Row], calendar: Calendar, policy: Policy, cutoff: Cutoff<Int>?) -> Pairs {
+pub fn model(rows: [Row], calendar: Calendar, policy: Policy, cutoff: Cutoff<Int>?) -> Pairs {
   if cutoff is some(now) { model_check_times(rows, calendar, now) }
 
   var pairs: Pairs = []
@@ -280,7 +280,7 @@ test "the draws reach all twelve kinds of answer, on a calendar with a period of
 }
 
 // Items keep their input order within a period, so this puts them back in the order of their ids.
-fn by_id(take pairs: Pairs) -> Pairs {
+pub fn by_id(take pairs: Pairs) -> Pairs {
   var sorted = pairs
   for edit pair in sorted {
     pair.items.sort_by(row => row.id)

@@ -9,7 +9,7 @@ import lookback {
 import random
 
 // A row's amount is at its id.
-data SpanCall { call: Call, span: List<Int>, amounts: List<Int>, incomplete: List<(Int, Int)> }
+pub data SpanCall { call: Call, span: List<Int>, amounts: List<Int>, incomplete: List<(Int, Int)> }
 
 fn actual(asked: SpanCall) -> Report<Int, Int> {
   Call { rows, calendar, policy, cutoff } = asked.call
@@ -40,7 +40,7 @@ fn actual(asked: SpanCall) -> Report<Int, Int> {
 // A line, with the amounts that count on each of its sides.
 data Tally { line: Line<Int, Int>, current: List<Int>, earlier: List<Int> }
 
-fn expected(asked: SpanCall) -> Report<Int, Int> {
+pub fn expected(asked: SpanCall) -> Report<Int, Int> {
   last = asked.call.cutoff?.period else 4
   span = List.filled_by(last + 1, i => i).filter(period => asked.span.has(period))
   check(asked.call, span)
@@ -55,7 +55,7 @@ fn expected(asked: SpanCall) -> Report<Int, Int> {
 }
 
 // Fails with the first refusal that's due, in the order that NOTES.md gives.
-fn check(call: Call, span: [Int]) {
+pub fn check(call: Call, span: [Int]) {
   if call.cutoff is some(now) { model.model_check_times([], call.calendar, now) }
 
   earlier = span.flat_map(period => chosen(call, period))
@@ -76,7 +76,7 @@ fn check(call: Call, span: [Int]) {
 }
 
 // The periods that a pair would be given, if none of them lacked items.
-fn chosen(call: Call, period: Int) -> List<Int> {
+pub fn chosen(call: Call, period: Int) -> List<Int> {
   one_in_each = List.filled_by(6, id => Row { series: 0, period: id - 1, elapsed: 0, id })
   counterpart = model.model_counterpart(one_in_each, period, call.calendar, call.policy, none)
   if counterpart is :found(parts) { parts.map(part => part.period) } else { [] }
@@ -164,7 +164,7 @@ fn total(amounts: [Int]) -> Int? {
 }
 
 // One call in four has amounts so large that some of their sums don't fit.
-fn draw_span(call: Call, edit rng: random.Rng) -> SpanCall {
+pub fn draw_span(call: Call, edit rng: random.Rng) -> SpanCall {
   is_huge = rng.below(4) == 0
   huge = [Int.max_value(), Int.min_value(), -Int.max_value()]
   amounts = List.filled_by(call.rows.size, _ => {
