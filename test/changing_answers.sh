@@ -6,12 +6,14 @@ mkdir -p tmp
 program=tmp/changing_answers.stet
 trap 'rm -f "$program"' EXIT
 status=0
+module=lookback
 
 # Checks a program that makes a call, and expects it to pass or to get the named error.
 expect() {
   cat > "$program" <<END
 import lookback { Cutoff, Policy }
 import tzdata
+import lookback/newest
 
 fn main() {
   rows: List<(Text, Int)> = [("north", 3), ("", 2), ("", 1), ("south", 3), ("", 2), ("", 1)]
@@ -19,7 +21,7 @@ fn main() {
   cutoff = Cutoff { period: 2, elapsed: 5, portion: :same_share }
   paris = tzdata.load("Europe/Paris") else return
   var store: Text = "", calls = 0
-  _ = lookback.$2
+  _ = $module.$2
 }
 END
   if output=$(stet check "$program" 2>&1); then
@@ -79,5 +81,17 @@ span_to_date effect-not-allowed "$key" '_ => 1' "$word" '_ => 1' "_ => { $clock;
 step='month => { calls += 1; _ = Clock.now(); [month - 1] }'
 expect_of_key passes "$key"
 for call in span span_to_date; do $call passes "$key" '_ => 1' "$word"; done
+
+# With the newest alone, the reference and the revision have to be pure, but the step still needn't.
+module=newest
+whole="rows, $key, $step, policy"
+cut="$whole, cutoff, _ => 1, _ => 30"
+totals="[2], _ => 1, $word"
+for call in "compare($whole" "compare_to_date($cut" "compare_span($whole, $totals" \
+    "compare_span_to_date($cut, $totals"; do
+  expect passes "$call, _ => 0, _ => 1)"
+  expect effect-not-allowed "$call, _ => { $clock; 0 }, _ => 1)"
+  expect effect-not-allowed "$call, _ => 0, _ => { $clock; 1 })"
+done
 
 exit $status
