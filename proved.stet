@@ -1,14 +1,20 @@
 // This file is only here for its proofs. A generic function is proved for the types and functions
 // that it's given, so here the calendar is a table, which can describe any calendar at all.
 
-part proofs/shuffling, proofs/span_rows, proofs/span_shuffling, span/proved
+part newest/proved
+part proofs/newest
+part proofs/shuffling
+part proofs/span_rows
+part proofs/span_shuffling
+part span/proved
 
 import ./lookback {
   Choice, Comparison, Counterpart, Cutoff, Entry, Line, Pair, Plan, Policy, Posting, Report, Side,
   Sums, Totals,
 }
+import ./newest
 
-pub data Row { series: Int, period: Int, elapsed: Int, value: Int }
+pub data Row { series: Int, period: Int, elapsed: Int, value: Int, reference: Int, revision: Int }
 
 pub data Calendar { steps: Map<Int, List<Int>>, lengths: Map<Int, Size> }
 

@@ -187,6 +187,8 @@ pub fn compare_to_date<Item: Copy, Series: Key + Ordered + Shown + Copy + Owned,
 // A time outside its period was measured from the wrong start or in the wrong unit. Carrying on
 // would quietly put items on the wrong side of a cutoff.
 internal fn Cutoff.check<Period: Shown>(self, length: Size) fails Refusal {
+  claim succeeds == (0 <= @elapsed <= length)
+
   if not (0 <= @elapsed <= length) { fail :cutoff_outside("{@period}") }
 }
 

@@ -14,7 +14,10 @@ must not panic
 
 import reports/lookback { Cutoff, Policy }
 import reports/lookback/calendars
+import reports/lookback/newest
 import time { Date }
+
+type Sale { day: Date, receipt: Text, revision: Int }
 
 fn main() {
   today = Date { year: 2027, month: 12, day: 10 }
@@ -44,6 +47,23 @@ fn main() {
   )
 
   for line in report.lines { Console.print("{line.period}") }
+
+  corrected = newest.compare_span_to_date(
+    [Sale { day: today, receipt: "A7", revision: 2 }],
+    sale => (0, sale.day.year_month()),
+    calendars.same_month_last_year,
+    Policy { no_period: :report, several_periods: :report, several_items: :together },
+    Cutoff { period: today.year_month(), elapsed: today.day, portion: :same_time },
+    sale => sale.day.day,
+    calendars.days_in_month,
+    [today.year_month()],
+    sale => sale.day.year,
+    (_, _) => false,
+    sale => sale.receipt,
+    sale => sale.revision,
+  )
+
+  for line in corrected.lines { Console.print("{line.period}") }
 }
 END
 stet prove

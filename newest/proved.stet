@@ -1,0 +1,130 @@
+// What must never go wrong with corrections, on any calendar.
+
+part of proved
+
+pub fn reference_of(row: Row) -> Int { row.reference }
+
+pub fn revision_of(row: Row) -> Int { row.revision }
+
+pub fn compare_newest(
+  rows: [Row],
+  calendar: Calendar,
+  policy: Policy,
+  cutoff: Cutoff<Int>?,
+) -> List<Pair<Row, Int, Int>> {
+  claim never panics
+
+  // No old version is on either side of a pair, and no figure is there twice.
+  claim if succeeds {
+    every pair in result { has_only_newest(pair, rows) }
+  }
+
+  // Nor is a figure lost, if its newest version is within the cutoff.
+  claim if succeeds { loses_no_figure(result, rows, cutoff) }
+
+  pairs = match cutoff {
+    none => newest.compare(
+      rows,
+      key_of,
+      period => calendar.step_back(period),
+      policy,
+      reference_of,
+      revision_of,
+    )
+    some(now) => newest.compare_to_date(
+      rows,
+      key_of,
+      period => calendar.step_back(period),
+      policy,
+      now,
+      elapsed_of,
+      period => calendar.length_of(period),
+      reference_of,
+      revision_of,
+    )
+  }
+
+  prove any kept: List<Row> { are_made_of(pairs, kept, rows, cutoff) }
+  prove every kept: List<Row> {
+    if are_made_of(pairs, kept, rows, cutoff) {
+      (every pair in pairs { has_only_newest(pair, rows) }) and loses_no_figure(pairs, rows, cutoff)
+    }
+  } by {
+    prove every pair in pairs { has_only_newest(pair, rows) } by {
+      pair_has_only_newest(pair, kept, rows, cutoff)
+    }
+
+    no_figure_is_lost(pairs, kept, rows, cutoff)
+  }
+
+  pairs
+}
+
+pub fn compare_newest_span(rows: [Row], request: Request) -> Report<Int, Int> {
+  claim never panics
+
+  cutoff = request.cutoff else return newest.compare_span(
+    rows,
+    key_of,
+    period => request.calendar.step_back(period),
+    request.policy,
+    request.span,
+    value_of,
+    (series, period) => request.is_incomplete(series, period),
+    reference_of,
+    revision_of,
+  )
+
+  newest.compare_span_to_date(
+    rows,
+    key_of,
+    period => request.calendar.step_back(period),
+    request.policy,
+    cutoff,
+    elapsed_of,
+    period => request.calendar.length_of(period),
+    request.span,
+    value_of,
+    (series, period) => request.is_incomplete(series, period),
+    reference_of,
+    revision_of,
+  )
+}
+
+pub spec fn is_same_figure(a: Row, b: Row) -> Bool {
+  a.series == b.series and a.period == b.period and a.reference == b.reference
+}
+
+pub spec fn is_corrected(row: Row, rows: [Row]) -> Bool {
+  any other in rows { is_same_figure(row, other) and other.revision > row.revision }
+}
+
+pub spec fn has_only_newest(pair: Pair<Row, Int, Int>, rows: [Row]) -> Bool {
+  are_each_newest(pair.items, rows)
+    and if pair.counterpart is :found(parts) {
+      every part in parts { are_each_newest(part.items, rows) }
+    }
+}
+
+pub spec fn are_each_newest(some_rows: [Row], rows: [Row]) -> Bool {
+  (every row in some_rows { rows.has(row) and not is_corrected(row, rows) })
+    and every j in 0..some_rows.size {
+      every i in 0..j { not is_same_figure(some_rows[i], some_rows[j]) }
+    }
+}
+
+pub spec fn is_within(row: Row, cutoff: Cutoff<Int>?) -> Bool {
+  if cutoff is some(now) { lookback.is_reached(now, row.period, row.elapsed) }
+}
+
+pub spec fn loses_no_figure(
+  pairs: [Pair<Row, Int, Int>],
+  rows: [Row],
+  cutoff: Cutoff<Int>?,
+) -> Bool {
+  every row in rows {
+    if is_within(row, cutoff) and not is_corrected(row, rows) {
+      any pair in pairs { pair.items.has(row) }
+    }
+  }
+}

@@ -1,0 +1,67 @@
+// The terms that the claims about versions are written in. None of this is compiled.
+
+part of newest
+
+// Whether no version of an item's figure has a higher revision.
+pub spec fn is_newest<Item, K: Equal, Reference: Equal>(
+  item: Item,
+  items: [Item],
+  key_of: fn(Item) -> K,
+  reference_of: fn(Item) -> Reference,
+  revision_of: fn(Item) -> Int,
+) -> Bool {
+  every other in items {
+    if key_of(other) == key_of(item) and reference_of(other) == reference_of(item) {
+      revision_of(other) <= revision_of(item)
+    }
+  }
+}
+
+// Whether an item shares its figure's highest revision with a version that's different.
+pub spec fn is_tied<Item: Equal, K: Equal, Reference: Equal>(
+  item: Item,
+  items: [Item],
+  key_of: fn(Item) -> K,
+  reference_of: fn(Item) -> Reference,
+  revision_of: fn(Item) -> Int,
+) -> Bool {
+  is_newest(item, items, key_of, reference_of, revision_of) and any other in items {
+    other != item
+      and key_of(other) == key_of(item)
+      and reference_of(other) == reference_of(item)
+      and revision_of(other) == revision_of(item)
+  }
+}
+
+// Whether `kept` has each figure of `items` just once, in a version with its highest revision.
+pub spec fn are_newest_of<Item: Equal, K: Equal, Reference: Equal>(
+  kept: [Item],
+  items: [Item],
+  key_of: fn(Item) -> K,
+  reference_of: fn(Item) -> Reference,
+  revision_of: fn(Item) -> Int,
+) -> Bool {
+  (every one in kept {
+    items.has(one) and is_newest(one, items, key_of, reference_of, revision_of)
+  })
+    and (every item in items {
+      any one in kept {
+        key_of(one) == key_of(item) and reference_of(one) == reference_of(item)
+      }
+    })
+    and every j in 0..kept.size {
+      every i in 0..j {
+        key_of(kept[i]) != key_of(kept[j]) or reference_of(kept[i]) != reference_of(kept[j])
+      }
+    }
+}
+
+// Whether a period is in the span, or is chosen by one that is.
+pub spec fn is_taken_in<Period: Ordered>(
+  period: Period,
+  span: [Period],
+  step_back: fn(Period) -> List<Period>,
+  policy: Policy,
+) -> Bool {
+  span.has(period) or any later in span { lookback.is_chosen(period, step_back(later), policy) }
+}

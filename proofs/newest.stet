@@ -1,0 +1,88 @@
+// Lemmas that lead from the claims about what's kept to those about the caller's own versions.
+
+part of proved
+
+// What `newest` claims of the rows that it keeps, and the plain comparisons of their pairs.
+spec fn are_made_of(
+  pairs: [Pair<Row, Int, Int>],
+  kept: [Row],
+  rows: [Row],
+  cutoff: Cutoff<Int>?,
+) -> Bool {
+  newest.are_newest_of(kept, rows, key_of, reference_of, revision_of)
+    and (every row in rows {
+      if is_within(row, cutoff) {
+        not newest.is_tied(row, rows, key_of, reference_of, revision_of)
+      }
+    })
+    and (every row in kept {
+      if is_within(row, cutoff) {
+        any pair in pairs { key_of(row) == (pair.series, pair.period) }
+      }
+    })
+    and every pair in pairs { is_made_of(pair, kept, cutoff) }
+}
+
+spec fn is_made_of(pair: Pair<Row, Int, Int>, kept: [Row], cutoff: Cutoff<Int>?) -> Bool {
+  has_own_items = match cutoff {
+    none => identical(pair.items, lookback.items_at(kept, key_of, pair.series, pair.period))
+    some(now) => lookback.has_items_so_far(pair, kept, key_of, now, elapsed_of)
+  }
+
+  has_own_items
+    and if pair.counterpart is :found(parts) {
+      every part in parts {
+        own = lookback.items_at(kept, key_of, pair.series, part.period)
+        match part.cutoff {
+          none => identical(part.items, own)
+          some(limit) => identical(part.items, own.filter(row => elapsed_of(row) <= limit))
+        }
+      }
+    }
+}
+
+proof fn no_figure_is_lost(
+  pairs: [Pair<Row, Int, Int>],
+  kept: [Row],
+  rows: [Row],
+  cutoff: Cutoff<Int>?,
+) {
+  require are_made_of(pairs, kept, rows, cutoff)
+  claim loses_no_figure(pairs, rows, cutoff)
+
+  prove every row in rows {
+    if is_within(row, cutoff) and not is_corrected(row, rows) { kept.has(row) }
+  }
+}
+
+proof fn pair_has_only_newest(
+  pair: Pair<Row, Int, Int>,
+  kept: [Row],
+  rows: [Row],
+  cutoff: Cutoff<Int>?,
+) {
+  require are_each_newest(kept, rows), is_made_of(pair, kept, cutoff)
+  claim has_only_newest(pair, rows)
+
+  some_are_newest(kept, rows, row => key_of(row) == (pair.series, pair.period))
+  if cutoff is some(now) {
+    spec own = lookback.items_at(kept, key_of, pair.series, pair.period)
+    some_are_newest(own, rows, row => lookback.is_reached(now, pair.period, elapsed_of(row)))
+  }
+
+  prove are_each_newest(pair.items, rows)
+  if pair.counterpart is :found(parts) {
+    prove every part in parts { are_each_newest(part.items, rows) } by {
+      some_are_newest(kept, rows, row => key_of(row) == (pair.series, part.period))
+      if part.cutoff is some(limit) {
+        spec all = lookback.items_at(kept, key_of, pair.series, part.period)
+        some_are_newest(all, rows, row => elapsed_of(row) <= limit)
+      }
+    }
+  }
+}
+
+proof fn some_are_newest(kept: [Row], rows: [Row], is_wanted: fn(Row) -> Bool) {
+  require are_each_newest(kept, rows)
+  claim are_each_newest(kept.filter(is_wanted), rows)
+}
