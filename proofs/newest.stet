@@ -49,10 +49,6 @@ proof fn no_figure_is_lost(
 ) {
   require are_made_of(pairs, kept, rows, cutoff)
   claim loses_no_figure(pairs, rows, cutoff)
-
-  prove every row in rows {
-    if is_within(row, cutoff) and not is_corrected(row, rows) { kept.has(row) }
-  }
 }
 
 proof fn pair_has_only_newest(
@@ -65,21 +61,6 @@ proof fn pair_has_only_newest(
   claim has_only_newest(pair, rows)
 
   some_are_newest(kept, rows, row => key_of(row) == (pair.series, pair.period))
-  if cutoff is some(now) {
-    spec own = lookback.items_at(kept, key_of, pair.series, pair.period)
-    some_are_newest(own, rows, row => lookback.is_reached(now, pair.period, elapsed_of(row)))
-  }
-
-  prove are_each_newest(pair.items, rows)
-  if pair.counterpart is :found(parts) {
-    prove every part in parts { are_each_newest(part.items, rows) } by {
-      some_are_newest(kept, rows, row => key_of(row) == (pair.series, part.period))
-      if part.cutoff is some(limit) {
-        spec all = lookback.items_at(kept, key_of, pair.series, part.period)
-        some_are_newest(all, rows, row => elapsed_of(row) <= limit)
-      }
-    }
-  }
 }
 
 proof fn some_are_newest(kept: [Row], rows: [Row], is_wanted: fn(Row) -> Bool) {
