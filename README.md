@@ -1,5 +1,5 @@
 # lookback
-A Stet package that pairs each item with its counterpart from an earlier period. Looking twelve rows back gives last year's figure only if no month is missing. This finds the counterpart by series and period instead, says so when there's none, and compares a period that's only partly over with the same portion of the earlier one. It also [totals a span of periods](#totals-for-a-span), such as a year to date, overall and like for like.
+A Stet package that pairs each item with its counterpart from an earlier period. Looking twelve rows back gives last year's figure only if no month is missing. This finds the counterpart by series and period instead, says so when there's none, and compares a period that's only partly over with the same portion of the earlier one. It also [totals a span of periods](#totals-for-a-span), such as a year to date, overall and like for like, and can [use just the newest correction](#corrections) of each figure.
 
 Add it with `stet add DIR reports/lookback`, where DIR is this folder. Then this is a whole program:
 
@@ -169,6 +169,49 @@ The step is checked, and the policy applied, for each period of the span, with i
 - `:chosen_twice` names the oldest period that two periods of the span chose, since it would count twice.
 - `:sum_too_large` means that a sum in the report wouldn't fit in an Int. Sums are exact, so one that's only too large along the way isn't refused.
 
+## Corrections
+If your feed keeps a figure's old versions, call `compare`, `compare_to_date`, `compare_span` or `compare_span_to_date` from `newest` instead. Each takes two more arguments at the end, which have to be pure:
+
+- `reference_of` says which figure an item is, such as a day or a receipt's number. It can be of any type that a series can.
+- `revision_of` gives its revision, which can be any Int.
+
+Items with the same series, period and reference are versions of one figure, and only the one with the highest revision is kept. The answer is just what it would be if the others had never been in the input. So they aren't checked, and the cutoff and `several_items` apply to what's kept.
+
+```stet
+import reports/lookback { Policy }
+import time { YearMonth }
+import reports/lookback/calendars
+import reports/lookback/newest
+
+data Total { store: Text, month: YearMonth, revision: Int, amount: Int }
+
+fn january(year: Int, revision: Int, amount: Int) -> Total {
+  Total { store: "Quay", month: YearMonth { year, month: 1 }, revision, amount }
+}
+
+fn main() {
+  pairs = newest.compare(
+    [january(2026, 1, 100), january(2026, 2, 105), january(2027, 2, 125), january(2027, 1, 120)],
+    total => (total.store, total.month),
+    calendars.same_month_last_year,
+    Policy { no_period: :report, several_periods: :report, several_items: :refuse },
+    _ => 0,  // A month has one total, so they all have the same reference.
+    total => total.revision,
+  )
+
+  for pair in pairs {
+    if pair.counterpart.items() is some(earlier) {
+      Console.print("{pair.period}: {pair.items[0].amount}, was {earlier[0].amount}")
+    }
+  }
+}
+```
+```
+2027-01: 125, was 105
+```
+
+If versions share a figure's highest revision, they're compared with `==`, which your items have to allow. Equal ones count once. If they differ, the call fails with a `newest.Tie` that names the series, the period and the reference, whatever the policy. A tie is ignored in a period whose items aren't checked: one after the cutoff's, or one that's neither in the span nor chosen.
+
 ## What's proved
 In both `compare` and `compare_to_date`:
 
@@ -189,6 +232,12 @@ In both `compare_span` and `compare_span_to_date`:
 - A call is refused only for the reasons above, and always for those.
 - Shuffling the items or the span changes nothing in the report, nor whether the call is refused.
 
+In all four comparisons of `newest`:
+
+- Each figure is kept just once, in a version with its highest revision.
+- An answer is exactly the one that the plain comparison gives for what's kept. So the lists above hold of the kept items, and a dropped version is in no pair, line or total.
+- A call is refused only for a tie in a period that's checked, or where the plain comparison of what's kept would be, and always for those.
+
 In `calendars`, for the years 0 to 9999:
 
 - Each step gives just the month, date or weeks that its name says. It gives none only where the calendar has run out, for February 29 in `same_date_last_year`, and for week 53 in the two `same_week` steps.
@@ -199,15 +248,18 @@ In `calendars`, for the years 0 to 9999:
 Nothing in the package panics, so a program that says `must not panic` can use it.
 
 ### Where the proofs stop
-The comparisons are generic, but their answers are proved for one case: Int series and periods, with any table of steps, lengths and incomplete periods (proved.stet and span/proved.stet). Apart from shuffling and `Counterpart.items`, the pairs are also proved for demo/main.stet's two calls. For demo/year_to_date.stet, so are the lines, the totals and when it's refused.
+The comparisons are generic, but their answers are proved for one case: Int series and periods, with any table of steps, lengths and incomplete periods (proved.stet and span/proved.stet), and Int references (newest/proved.stet). Apart from shuffling and `Counterpart.items`, the pairs are also proved for demo/main.stet's two calls. For demo/year_to_date.stet, so are the lines, the totals and when it's refused.
 
 Your own functions are taken at their word. Every call checks that a step goes back and that a time is within its period, but nothing can tell that a step names the wrong earlier period. One of your functions can still panic, and a call can run out of memory.
 
 ### What's only tested
 - Which refusal is given when several are due, and that shuffling doesn't change it.
 - Which refusal a span is given even when only one is due, and the series and period that it names.
-- The wording of the eight refusals, and how a week prints.
+- In `newest`: which refusal or tie is given and what it names, that kept items stay in their input order, and that shuffling the versions changes no answer.
+- The wording of the eight refusals and of a tie, and how a week prints.
 
 The tests also compare every answer and refusal with a slow model, on made-up calendars that have wrong steps, stray times and periods of length 0. And they run 1.4 million items through the package. That takes about 5 seconds and 1 GB, since a result holds copies of its items. Each pair has its own copy of its counterpart, so comparing 20,000 periods with one base period of 20,000 Ints takes 3 GB.
 
 A span of a million items takes 2 to 5 seconds and 0.7 GB. That's tested with many series, with many periods, with many of both, and with 500,000 periods taken together. Each ambiguous line has its own copy of the list of periods.
+
+With the newest alone, a span of a million items takes up to 2 seconds and 0.5 GB. That's tested with a million versions of one figure, tied or not, with no corrections, and with every figure corrected. The time to find the newest is added to that of the plain comparison.
