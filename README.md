@@ -245,7 +245,7 @@ In `calendars`, for the years 0 to 9999:
 - Every `Week` is one that ISO 8601 has, and weeks sort by time. A date is within the week that `Week.containing` gives, and `fifty_two_weeks_earlier` goes back exactly 364 days.
 - No step makes one week the counterpart of two.
 
-Nothing in the package panics, so a program that says `must not panic` can use it.
+Nothing in the package panics, so a program that says `must not panic` can use it. slow/importer.sh tries that in a project of its own, and has to be run by hand.
 
 ### Where the proofs stop
 The comparisons are generic, but their answers are proved for one case: Int series and periods, with any table of steps, lengths and incomplete periods (proved.stet and span/proved.stet), and Int references (newest/proved.stet). Apart from shuffling and `Counterpart.items`, the pairs are also proved for demo/main.stet's two calls. For demo/year_to_date.stet, so are the lines, the totals and when it's refused.

@@ -1,6 +1,8 @@
 #!/bin/sh
 # A program that says `must not panic` has to be able to use the package. It's judged more strictly
 # than the programs in this project are, so this adds the package to a project of its own.
+#
+# Run it from the package's folder. Adding the package takes over two minutes if no proof is cached.
 set -eu
 package=$PWD
 project=$(mktemp -d)
