@@ -220,23 +220,24 @@ In both `compare` and `compare_to_date`:
 - A counterpart is missing exactly when the step gives no period, or a chosen one has no items to compare with. Nothing stands in for it. The period that's named is the oldest with no items, or else the oldest with none by the cutoff.
 - For an unfinished period, it has all of the earlier items up to the matching cutoff, and none beyond.
 - `Counterpart.items` gives none for a counterpart that's missing or ambiguous, and otherwise all of its items.
-- A call is refused only for what the policy refuses, a step that doesn't go back, or an elapsed time outside its period, and always for those. The reason that it gives is true of the series and the period that it names.
+- A call is refused only for what the policy refuses, a step that doesn't go back, or an elapsed time outside its period, and always for those. But items in periods after the cutoff's aren't checked, and one that's later in the cutoff's own period has only its time checked.
+- A refusal's reason is true of the series and the period that it names.
 - Shuffling the input doesn't change whether the call is refused. Nor does it change a pairing, a cutoff, the reason for a gap or a list of ambiguous periods. Within a period, items keep their input order.
 
 In both `compare_span` and `compare_span_to_date`:
 
-- Each item in the span, and each in a chosen earlier period, counts exactly once on its side, under its line's kind. One that's beyond its cutoff, or in any other period, counts nowhere.
+- Each item in the span, and each in a chosen earlier period, counts exactly once on its side, under one kind. One that's beyond its cutoff, or in any other period, counts nowhere. That the totals put it under its own line's kind is only tested.
 - The lines, their order, their kinds and their counterparts are just those described above.
 - Each sum is exact, and is none exactly when it has no items. The four kinds add up to `all`, for the whole span and for each series and period.
 - A like-for-like line has its own series' items in its period and in every chosen one. No like-for-like total has just one side.
-- A call is refused only for the reasons above, and always for those.
+- A call is refused only for the same reasons as with pairs, a period chosen twice or a sum that's too large, and always for those. Only the span's steps are checked, and only the items in its periods and their chosen ones.
 - Shuffling the items or the span changes nothing in the report, nor whether the call is refused.
 
 In all four comparisons of `newest`:
 
 - Each figure is kept just once, in a version with its highest revision.
-- An answer is exactly the one that the plain comparison gives for what's kept. So the lists above hold of the kept items, and a dropped version is in no pair, line or total.
-- A call is refused only for a tie in a period that's checked, or where the plain comparison of what's kept would be, and always for those.
+- An answer is exactly the one that the plain comparison gives for what's kept. So a dropped version is in no pair, line or total.
+- A call is refused exactly when there's a tie in a period that's checked, or the plain comparison would refuse what's kept.
 
 In `calendars`, for the years 0 to 9999:
 
@@ -248,11 +249,14 @@ In `calendars`, for the years 0 to 9999:
 Nothing in the package panics, so a program that says `must not panic` can use it. slow/importer.sh tries that in a project of its own, and has to be run by hand.
 
 ### Where the proofs stop
-The comparisons are generic, but their answers are proved for one case: Int series and periods, with any table of steps, lengths and incomplete periods (proved.stet and span/proved.stet), and Int references (newest/proved.stet). Apart from shuffling and `Counterpart.items`, the pairs are also proved for demo/main.stet's two calls. For demo/year_to_date.stet, so are the lines, the totals and when it's refused.
+The comparisons take your own types, but their answers are proved for one case: items, series, periods and references made of Ints, on any calendar (proved.stet, span/proved.stet and newest/proved.stet). Other types run the same code, but floats have a catch: NaN isn't equal to itself, so `newest` takes a repeated item that holds one for a tie.
 
-Your own functions are taken at their word. Every call checks that a step goes back and that a time is within its period, but nothing can tell that a step names the wrong earlier period. One of your functions can still panic, and a call can run out of memory.
+The rules for pairs are also proved for demo/main.stet's two calls, apart from shuffling and `Counterpart.items`. For demo/year_to_date.stet, the lines, the sums and when it's refused are proved.
+
+Your own functions are taken at their word. A call checks that the steps it uses go back and that the times it uses are within their periods, but nothing can tell that a step names the wrong earlier period. The proofs also assume that `step_back` always gives the same answer for a period, which the compiler doesn't check. One of your functions can still panic, and a call can run out of memory.
 
 ### What's only tested
+- That an item goes into the total for its own line's kind, such as `like_for_like`.
 - Which refusal is given when several are due, and that shuffling doesn't change it.
 - Which refusal a span is given even when only one is due, and the series and period that it names.
 - In `newest`: which refusal or tie is given and what it names, that kept items stay in their input order, and that shuffling the versions changes no answer.
@@ -262,4 +266,4 @@ The tests also compare every answer and refusal with a slow model, on made-up ca
 
 A span of a million items takes 2 to 5 seconds and 0.7 GB. That's tested with many series, with many periods, with many of both, and with 500,000 periods taken together. Each ambiguous line has its own copy of the list of periods.
 
-With the newest alone, a span of a million items takes up to 2 seconds and 0.5 GB. That's tested with a million versions of one figure, tied or not, with no corrections, and with every figure corrected. The time to find the newest is added to that of the plain comparison.
+With the newest alone, the time to find the newest is added to that of the plain comparison. A span of a million periods then takes about 5 seconds and 0.9 GB. The tests use a span of one period, and take up to 2 seconds and 0.5 GB: with a million versions of one figure, tied or not, with no corrections, and with every figure corrected.
