@@ -29,3 +29,25 @@ Two more were settled by the ticket on spans, and still give a lopsided like for
 ### What README.md overstated
 - It called it proved that each item counts under its line's kind. In a scratch copy, `Entry.posted_as` was changed to file like-for-like items as incomplete, and then earlier-only ones. `stet prove proved.stet` passed both times, because the claims share that helper. The tests were run on the second change, and caught it. The committed code is right.
 - It said that a span of a million items with the newest alone takes up to 2 s and 0.5 GB. One of a million periods took 4.8 s and 0.9 GB.
+
+## 2027-01-08, a second review, at d338079
+**No bug found.** This one looked where the first didn't: at callers' own types, which the proofs leave out, and at long or concurrent use.
+
+### What was tried
+The calls were made from a separate project that had added the package, apart from the timing of the two commits.
+
+- README.md's three programs, as written. Each printed what it shows.
+- Fourteen types as series, period and reference, with 12,000 random calls of the eight comparisons for each, on up to 8,000 items. Among them were u64 and i128 beyond an Int's range, Decimals, Moments, dates before 1970, weeks, nested tuples, records, lists, and Texts with NULs, emoji or long shared beginnings. Every answer and refusal matched the same call with Ints. Shuffling changed no report and no refusal.
+- A million items in seven patterns that trouble hashing or sorting, such as multiples of 2^43, or a series equal to its period. `newest.compare` and `newest.compare_span` took at most 1.6 s. A feed sent twice, whose rows all share one large record, took 1.3 s.
+- 600,000 small calls in one process, with ties and refusals among them. Memory stayed at 13 MB. Calls from 16 tasks at once gave the same counts of pairs and lines as calls made in turn.
+- test/large.stet and test/large_span.stet, before corrections were added and now. They're as fast as before, in the same memory.
+- `stet prove deps`, and a release of README.md's program on corrections. Both passed.
+
+### For the owner to decide
+1. **An item with its own `equals` can hide a tie, and then the input's order decides the total.** Let rows be equal when their ids are, and let receipt 7 be both 100 and 90 at revision 1. `newest.compare_span` totals 100 in one order and 90 in the other, with no refusal. README.md does say that versions are compared with `==`, so this isn't counted as a bug. But NOTES.md says that a repeat is "equal in every field", and its rule 9 makes no exception.
+2. **A figure that's sent again is refused if only its bookkeeping differs.** Two rows of 100 at revision 1, which differ only in their line number in the feed, are a tie. So a feed that stamps each row can't repeat a figure. This bears on the open question in NOTES.md.
+3. **For pairs, the step is asked once for each pair, and not once for each period.** 1,000 stores over 1,000 days made a million calls. A step may use a port, so one that takes 1 ms to look up a fiscal calendar would need 17 minutes, where 1 s would do. Neither README.md nor NOTES.md says so.
+
+### Advice in README.md that doesn't compile
+- "If a series is a variant, use its `name`." Written like the README's other keys, `row => (row.store.name, row.period)` is refused, since a `Str` isn't Owned. `copy row.store.name` works.
+- "Your own ordered records" have to be printable too. A `data` record works, but a `type` record that only says `is Ordered` is refused, since it isn't Shown.
