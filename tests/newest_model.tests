@@ -1,14 +1,30 @@
 // Compares `newest` with the ticket's words: take the dropped versions out of the input, one at a
 // time, and ask the slow models of pairs and spans about what's left.
 
-import lookback { Policy, Portion, Refusal, Report }
+import lookback { Pair, Part, Policy, Portion, Refusal, Report }
 import random
 import lookback/newest { Tie }
 import ./model { Calendar, Call, Pairs, Row, WrongStep }
 import ./span_model { SpanCall }
 
 // A row's reference and revision are at its id. Only `asked.call` is used for pairs.
-data NewestCall { asked: SpanCall, is_span: Bool, references: List<Int>, revisions: List<Int> }
+data NewestCall {
+  asked: SpanCall,
+  is_span: Bool,
+  references: List<Int>,
+  revisions: List<Int>,
+  equality: Equality,
+}
+
+// A caller's `==` may see more than a comparison uses, or less, or find nothing equal at all.
+type Equality = by_id | by_reference | like_nan
+
+// A row as the package is given it.
+type Item { row: Row, tag: F64 }
+
+Item is Equal {
+  fn equals(self, other: Item) -> Bool { @tag == other.tag }
+}
 
 type Answer = pairs(Pairs) | report(Report<Int, Int>) | refused(Refusal) | tied(Tie)
 
@@ -25,59 +41,90 @@ fn NewestCall.reference_of(self, row: Row) -> Int { @references[row.id] }
 
 fn NewestCall.revision_of(self, row: Row) -> Int { @revisions[row.id] }
 
+fn NewestCall.item_of(self, row: Row) -> Item {
+  tag = match @equality {
+    :by_id => F64(row.id)
+    :by_reference => F64(@reference_of(row))
+    :like_nan => 0.0 / 0.0
+  }
+
+  Item { row, tag }
+}
+
+fn rows_of(items: [Item]) -> List<Row> { items.map(item => item.row) }
+
+fn answer_of_pairs(pairs: [Pair<Item, Int, Int>]) -> Answer {
+  :pairs(pairs.map(pair => Pair {
+    series: pair.series,
+    period: pair.period,
+    items: rows_of(pair.items),
+    counterpart: match pair.counterpart {
+      :found(parts) => :found(parts.map(part => Part {
+        period: part.period,
+        items: rows_of(part.items),
+        cutoff: part.cutoff,
+      }))
+      :missing(gap) => :missing(gap)
+      :ambiguous(periods) => :ambiguous(periods)
+    },
+    cutoff: pair.cutoff,
+  }))
+}
+
 fn NewestCall.actual(self) -> Answer {
   Call { rows, calendar, policy, cutoff } = @asked.call
+  items = rows.map(row => @item_of(row))
   match (@is_span, cutoff) {
-    (false, none) => :pairs(
+    (false, none) => answer_of_pairs(
       newest.compare(
-        rows,
-        model.key_of,
+        items,
+        item => model.key_of(item.row),
         period => calendar.step_back(period),
         policy,
-        row => @reference_of(row),
-        row => @revision_of(row),
+        item => @reference_of(item.row),
+        item => @revision_of(item.row),
       )
     )
-    (false, some(now)) => :pairs(
+    (false, some(now)) => answer_of_pairs(
       newest.compare_to_date(
-        rows,
-        model.key_of,
+        items,
+        item => model.key_of(item.row),
         period => calendar.step_back(period),
         policy,
         now,
-        row => row.elapsed,
+        item => item.row.elapsed,
         period => calendar.lengths[period],
-        row => @reference_of(row),
-        row => @revision_of(row),
+        item => @reference_of(item.row),
+        item => @revision_of(item.row),
       )
     )
     (true, none) => :report(
       newest.compare_span(
-        rows,
-        model.key_of,
+        items,
+        item => model.key_of(item.row),
         period => calendar.step_back(period),
         policy,
         @asked.span,
-        row => @asked.amounts[row.id],
+        item => @asked.amounts[item.row.id],
         (series, period) => @asked.incomplete.has((series, period)),
-        row => @reference_of(row),
-        row => @revision_of(row),
+        item => @reference_of(item.row),
+        item => @revision_of(item.row),
       )
     )
     (true, some(now)) => :report(
       newest.compare_span_to_date(
-        rows,
-        model.key_of,
+        items,
+        item => model.key_of(item.row),
         period => calendar.step_back(period),
         policy,
         now,
-        row => row.elapsed,
+        item => item.row.elapsed,
         period => calendar.lengths[period],
         @asked.span,
-        row => @asked.amounts[row.id],
+        item => @asked.amounts[item.row.id],
         (series, period) => @asked.incomplete.has((series, period)),
-        row => @reference_of(row),
-        row => @revision_of(row),
+        item => @reference_of(item.row),
+        item => @revision_of(item.row),
       )
     )
   }
@@ -85,6 +132,13 @@ fn NewestCall.actual(self) -> Answer {
 
 fn NewestCall.figure_of(self, row: Row) -> (Int, Int, Int) {
   (row.series, row.period, @reference_of(row))
+}
+
+fn NewestCall.is_repeat(self, row: Row, other: Row) -> Bool {
+  if @figure_of(row) != @figure_of(other) { return false }
+  if @asked.call.cutoff is not none and row.elapsed != other.elapsed { return false }
+  if @is_span { return @asked.amounts[row.id] == @asked.amounts[other.id] }
+  @item_of(row) == @item_of(other)
 }
 
 // Both versions of a tie are kept here, so an answer that either could change would show it.
@@ -96,7 +150,7 @@ fn NewestCall.kept(self) -> List<Row> {
       @figure_of(other) == @figure_of(row) and @revision_of(other) > @revision_of(row)
     })
 
-    if not is_corrected { kept.push_unique(row) }
+    if not is_corrected and not kept.any(other => @is_repeat(row, other)) { kept.push(row) }
   }
 
   kept
@@ -143,7 +197,28 @@ fn draw_newest(call: Call, edit rng: random.Rng) -> NewestCall {
 
   var asked = span_model.draw_span(call, edit rng)
   asked.call.rows += call.rows.filter(_ => rng.below(8) == 0)
-  NewestCall { asked, is_span: rng.below(2) == 0, references, revisions }
+  equality = Equality.all[rng.below(3)]
+  var drawn = NewestCall { asked, is_span: rng.below(2) == 0, references, revisions, equality }
+  for _ in 0..rng.below(3) { drawn.send_again(edit rng) }
+  drawn
+}
+
+// Sends a row again at the same revision, under a new id, and with at most one other change.
+fn NewestCall.send_again(edit self, edit rng: random.Rng) {
+  original = rng.choice(@asked.call.rows) else return
+  var row = Row { ..original, id: @references.size }, amount = @asked.amounts[original.id]
+  match rng.below(6) {
+    0 => amount = rng.below(21) - 10
+    1 => row.elapsed = rng.below(@asked.call.calendar.lengths[row.period] + 1)
+    2 => row.series = 1 - row.series
+    3 => row.period = rng.below(5)
+    else => {}
+  }
+
+  @references.push(@reference_of(original))
+  @revisions.push(@revision_of(original))
+  @asked.amounts.push(amount)
+  @asked.call.rows.push(row)
 }
 
 test "the newest alone agrees with the model" (
@@ -172,7 +247,11 @@ test "shuffling the versions changes no pairing, report, tie or refusal" (
 ) {
   var rng = random.new(seed)
   for call in model.draw_calls(calendar, drawn, portion, edit rng) {
-    asked = draw_newest(call, edit rng)
+    var asked = draw_newest(call, edit rng)
+
+    // Pairs hand back the first copy of a repeat, so its copies have to be the same row.
+    if not asked.is_span and asked.equality == :by_reference { asked.equality = :by_id }
+
     var shuffled = copy asked
     rng.shuffle(edit shuffled.asked.call.rows)
     rng.shuffle(edit shuffled.asked.span)
