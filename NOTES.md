@@ -1,10 +1,7 @@
 # Notes
 
 ## Open questions about the spec
-1. What if two versions of a figure share its highest revision? The ticket says to keep "the one" with
-   the highest. Keeping the first or the last would break rules 3 and 9, and keeping both would break
-   rule 10. For now, if they're equal in every field, they're a repeat, and count once. If they differ,
-   they're a tie, and the call is refused, whatever the policy. Would you rather have a tie reported?
+None.
 
 ## Rules that must always hold
 1. My figure is only ever compared with the same series, in the period that my calendar and my policy
@@ -20,7 +17,7 @@
    its side, under one kind. If it's beyond its cutoff, it counts nowhere.
 8. Like-for-like totals cover the same series and corresponding periods on both sides, and nothing
    missing ever passes for zero.
-9. Shuffling my items or my span changes no line, total or refusal.
+9. Shuffling my items or my span changes no line, total or refusal, whatever equality my items have.
 10. When I ask for the newest, a figure that was corrected counts once, in its newest version.
 11. A dropped version is in no pair, line or total. It isn't checked, and "my items" in the rules above
     are those that are kept.

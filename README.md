@@ -210,7 +210,16 @@ fn main() {
 2027-01: 125, was 105
 ```
 
-If versions share a figure's highest revision, they're compared with `==`, which your items have to allow. Equal ones count once. If they differ, the call fails with a `newest.Tie` that names the series, the period and the reference, whatever the policy. A tie is ignored in a period whose items aren't checked: one after the cutoff's, or one that's neither in the span nor chosen.
+### Repeats and ties
+Versions that share a figure's highest revision are a repeat, which counts once, exactly when:
+
+- they have the same series and period;
+- with a cutoff, they have the same elapsed time;
+- in a span, they have the same amount, whatever else they hold. In pairs, which hand your items back, they have to be equal by `==`.
+
+Otherwise they're a tie. If any of them lies in a period that's checked, the call fails with a `newest.Tie`, even beyond a cutoff and whatever the policy. It names the first series, period and reference among the tied versions in those periods. A tie is ignored if none does. The periods that aren't checked are those after the cutoff's, and in a span, those that are neither in it nor chosen.
+
+**Pairs take your equality at its word.** So a line number that differs, or a NaN, makes a tie there. And if your rows are equal whenever their receipt numbers are, you get the first copy, even if another has a different amount.
 
 ## What's proved
 In both `compare` and `compare_to_date`:
@@ -249,7 +258,7 @@ In `calendars`, for the years 0 to 9999:
 Nothing in the package panics, so a program that says `must not panic` can use it. slow/importer.sh tries that in a project of its own, and has to be run by hand.
 
 ### Where the proofs stop
-The comparisons take your own types, but their answers are proved for one case: items, series, periods and references made of Ints, on any calendar (proved.stet, span/proved.stet and newest/proved.stet). Other types run the same code, but floats have a catch: NaN isn't equal to itself, so `newest` takes a repeated item that holds one for a tie.
+The comparisons take your own types, but their answers are proved for one case: items, series, periods and references made of Ints, on any calendar (proved.stet, span/proved.stet and newest/proved.stet). Other types run the same code.
 
 The rules for pairs are also proved for demo/main.stet's two calls, apart from shuffling and `Counterpart.items`. For demo/year_to_date.stet, the lines, the sums and when it's refused are proved.
 

@@ -3,6 +3,9 @@
 // Each takes two more arguments. `reference_of` says which figure an item is, such as a day or a
 // receipt's number, and `revision_of` gives its revision. Items with the same series, period and
 // reference are versions of one figure, and only the one with the highest revision is compared.
+//
+// Versions that share that revision count once if they agree in all that the comparison uses, and
+// are otherwise a tie. A span uses only times and amounts, so it can't ask whether items are equal.
 
 pub module
 
@@ -38,13 +41,16 @@ pub fn compare<Item: Equal + Copy, Series: Key + Ordered + Shown + Copy + Owned,
     step_back,
     policy,
   )
-  spec has_tie = any item in items { is_tied(item, items, key_of, reference_of, revision_of) }
+  spec has_tie = any item in items {
+    is_tied(item, items, key_of, reference_of, revision_of, other => other != item)
+  }
+
   claim if succeeds { not has_tie and plain succeeds and identical(result, plain) }
   claim if plain succeeds { succeeds or fails Tie(_) }
   claim if fails Tie(_) { has_tie }
 
-  (kept, ties) = keep_newest(items, key_of, reference_of, revision_of)
-  refuse_ties(ties, _ => true)
+  (kept, rivals) = keep_newest(items, key_of, reference_of, revision_of)
+  refuse_ties(rivals, key_of, reference_of, _ => true, (a, b) => a == b)
   lookback.compare(kept, key_of, step_back, policy)
 }
 
@@ -71,7 +77,15 @@ pub fn compare_to_date<Item: Equal + Copy, Series: Key + Ordered + Shown + Copy 
     length_of,
   )
   spec has_tie = any item in items {
-    key_of(item).1 <= cutoff.period and is_tied(item, items, key_of, reference_of, revision_of)
+    key_of(item).1 <= cutoff.period
+      and is_tied(
+        item,
+        items,
+        key_of,
+        reference_of,
+        revision_of,
+        other => elapsed_at(other) != elapsed_at(item) or other != item,
+      )
   }
 
   claim if succeeds { not has_tie and plain succeeds and identical(result, plain) }
@@ -79,13 +93,19 @@ pub fn compare_to_date<Item: Equal + Copy, Series: Key + Ordered + Shown + Copy 
   claim if fails Tie(_) { has_tie }
 
   cutoff.check(length_of(cutoff.period))
-  (kept, ties) = keep_newest(items, key_of, reference_of, revision_of)
-  refuse_ties(ties, period => period <= cutoff.period)
+  (kept, rivals) = keep_newest(items, key_of, reference_of, revision_of)
+  refuse_ties(
+    rivals,
+    key_of,
+    reference_of,
+    period => period <= cutoff.period,
+    (a, b) => elapsed_at(a) == elapsed_at(b) and a == b,
+  )
   lookback.compare_to_date(kept, key_of, step_back, policy, cutoff, elapsed_at, length_of)
 }
 
 // Like `lookback.compare_span`, with the newest version of each figure alone.
-pub fn compare_span<Item: Equal + Copy, Series: Key + Ordered + Shown + Copy + Owned, Period: Key + Ordered + Shown + Copy + Owned, Reference: Key + Ordered + Shown + Copy + Owned>(
+pub fn compare_span<Item: Copy, Series: Key + Ordered + Shown + Copy + Owned, Period: Key + Ordered + Shown + Copy + Owned, Reference: Key + Ordered + Shown + Copy + Owned>(
   items: [Item],
   key_of: pure fn(Item) -> (Series, Period),
   step_back: fn(Period) -> List<Period>,
@@ -107,20 +127,35 @@ pub fn compare_span<Item: Equal + Copy, Series: Key + Ordered + Shown + Copy + O
   )
   spec has_tie = any item in items {
     is_taken_in(key_of(item).1, span, step_back, policy)
-      and is_tied(item, items, key_of, reference_of, revision_of)
+      and is_tied(
+        item,
+        items,
+        key_of,
+        reference_of,
+        revision_of,
+        other => amount_of(other) != amount_of(item),
+      )
   }
 
   claim if succeeds { not has_tie and plain succeeds and identical(result, plain) }
   claim if plain succeeds { succeeds or fails Tie(_) }
   claim if fails Tie(_) { has_tie }
 
-  (kept, ties) = keep_newest(items, key_of, reference_of, revision_of)
-  refuse_ties_in_span(ties, span, step_back, policy)
+  (kept, rivals) = keep_newest(items, key_of, reference_of, revision_of)
+  refuse_ties_in_span(
+    rivals,
+    key_of,
+    reference_of,
+    span,
+    step_back,
+    policy,
+    (a, b) => amount_of(a) == amount_of(b),
+  )
   lookback.compare_span(kept, key_of, step_back, policy, span, amount_of, is_incomplete)
 }
 
 // Like `lookback.compare_span_to_date`. Here too, the cutoff applies to what's kept.
-pub fn compare_span_to_date<Item: Equal + Copy, Series: Key + Ordered + Shown + Copy + Owned, Period: Key + Ordered + Shown + Copy + Owned, Reference: Key + Ordered + Shown + Copy + Owned>(
+pub fn compare_span_to_date<Item: Copy, Series: Key + Ordered + Shown + Copy + Owned, Period: Key + Ordered + Shown + Copy + Owned, Reference: Key + Ordered + Shown + Copy + Owned>(
   items: [Item],
   key_of: pure fn(Item) -> (Series, Period),
   step_back: fn(Period) -> List<Period>,
@@ -149,7 +184,14 @@ pub fn compare_span_to_date<Item: Equal + Copy, Series: Key + Ordered + Shown + 
   )
   spec has_tie = any item in items {
     is_taken_in(key_of(item).1, reached, step_back, policy)
-      and is_tied(item, items, key_of, reference_of, revision_of)
+      and is_tied(
+        item,
+        items,
+        key_of,
+        reference_of,
+        revision_of,
+        other => elapsed_at(other) != elapsed_at(item) or amount_of(other) != amount_of(item),
+      )
   }
 
   claim if succeeds { not has_tie and plain succeeds and identical(result, plain) }
@@ -157,64 +199,74 @@ pub fn compare_span_to_date<Item: Equal + Copy, Series: Key + Ordered + Shown + 
   claim if fails Tie(_) { has_tie }
 
   cutoff.check(length_of(cutoff.period))
-  (kept, ties) = keep_newest(items, key_of, reference_of, revision_of)
-  refuse_ties_in_span(ties, span.filter(period => period <= cutoff.period), step_back, policy)
+  (kept, rivals) = keep_newest(items, key_of, reference_of, revision_of)
+  refuse_ties_in_span(
+    rivals,
+    key_of,
+    reference_of,
+    span.filter(period => period <= cutoff.period),
+    step_back,
+    policy,
+    (a, b) => elapsed_at(a) == elapsed_at(b) and amount_of(a) == amount_of(b),
+  )
   lookback.compare_span_to_date(
     kept, key_of, step_back, policy, cutoff, elapsed_at, length_of, span, amount_of, is_incomplete,
   )
 }
 
-// Returns the newest version of each figure, in the input's order, and the figures that are tied.
-// A tied figure's version depends on that order, so it mustn't reach an answer.
-fn keep_newest<Item: Equal + Copy, K: Key + Copy + Owned, Reference: Key + Copy + Owned>(
+// A version that was kept, and a later item that shares its figure and its revision.
+type Rival<Item> { kept: read Item, other: read Item }
+
+// Returns the newest version of each figure, in the input's order, and their rivals. Which of two
+// rivals is kept depends on that order, so if they're a tie, it mustn't reach an answer.
+fn keep_newest<Item: Copy, K: Key + Copy + Owned, Reference: Key + Copy + Owned>(
   items: [Item],
   key_of: fn(Item) -> K,
   reference_of: fn(Item) -> Reference,
   revision_of: fn(Item) -> Int,
-) -> (List<Item>, List<(K, Reference)>) {
+) -> (List<Item>, List<Rival<Item>>) {
   claim are_newest_of(result.0, items, key_of, reference_of, revision_of)
-  claim every tie in result.1 {
-    any item in items {
-      (key_of(item), reference_of(item)) == tie
-        and is_tied(item, items, key_of, reference_of, revision_of)
-    }
+  claim every rival in result.1 {
+    is_among(rival.kept, result.0) and is_rival(rival, items, key_of, reference_of, revision_of)
   }
 
   claim every item in items {
-    if is_tied(item, items, key_of, reference_of, revision_of) {
-      result.1.has((key_of(item), reference_of(item)))
+    if is_newest(item, items, key_of, reference_of, revision_of) {
+      is_among(item, result.0) or any rival in result.1 { identical(rival.other, item) }
     }
   }
 
   highest = highest_revisions(items, key_of, reference_of, revision_of)
-  var kept = Map<(K, Reference), Item>(), ties = List<(K, Reference)>()
+  var kept = Map<(K, Reference), read Item>(), rivals = List<Rival<Item>>()
   for at, item in items {
     invariant every figure, one in kept {
       (key_of(one), reference_of(one)) == figure
-        and items.has(one)
+        and is_among(one, items)
         and is_newest(one, items, key_of, reference_of, revision_of)
     }
 
     invariant every done in items[..at] {
-      figure = (key_of(done), reference_of(done))
       if is_newest(done, items, key_of, reference_of, revision_of) {
-        kept.get(figure) is some(one) and (one == done or ties.has(figure))
+        kept.get((key_of(done), reference_of(done))) is some(one)
+          and (identical(one, done) or any rival in rivals { identical(rival.other, done) })
       }
     }
 
-    invariant every tie in ties {
-      kept.get(tie) is some(one) and is_tied(one, items, key_of, reference_of, revision_of)
+    invariant every rival in rivals {
+      kept.get((key_of(rival.other), reference_of(rival.other))) is some(one)
+        and identical(one, rival.kept)
+        and is_rival(rival, items, key_of, reference_of, revision_of)
     }
 
     figure = (key_of(item), reference_of(item))
     if highest.get(figure) != revision_of(item) { continue }
     match kept.get(figure) {
       none => kept[figure] = item
-      some(first) => if first != item { ties.push(figure) }
+      some(first) => rivals.push(Rival { kept: first, other: item })
     }
   }
 
-  (kept.values(), ties)
+  (kept.map((_, item) => copy item), rivals)
 }
 
 fn highest_revisions<Item, K: Key + Copy + Owned, Reference: Key + Copy + Owned>(
@@ -244,33 +296,48 @@ fn highest_revisions<Item, K: Key + Copy + Owned, Reference: Key + Copy + Owned>
   highest
 }
 
-// A tie in a period that the comparison doesn't look at can't change its answer, so it's let by.
-fn refuse_ties<Series: Ordered + Shown + Copy + Owned, Period: Ordered + Shown + Copy + Owned, Reference: Ordered + Shown + Copy + Owned>(
-  ties: [((Series, Period), Reference)],
+// A rival is a repeat if it's alike, and otherwise a tie. A tie in a period that the comparison
+// doesn't look at can't change its answer, so it's let by.
+fn refuse_ties<Item, Series: Ordered + Shown + Copy + Owned, Period: Ordered + Shown + Copy + Owned, Reference: Ordered + Shown + Copy + Owned>(
+  rivals: [Rival<Item>],
+  key_of: fn(Item) -> (Series, Period),
+  reference_of: fn(Item) -> Reference,
   is_checked: fn(Period) -> Bool,
+  are_alike: fn(Item, Item) -> Bool,
 ) fails Tie {
-  claim fails == any tie in ties { is_checked(tie.0.1) }
+  claim fails == any rival in rivals {
+    is_checked(key_of(rival.kept).1) and not are_alike(rival.kept, rival.other)
+  }
 
-  checked = ties.filter((((_, period), _)) => is_checked(period))
-  if checked.min() is some(((series, period), reference)) {
+  tied = rivals
+    .filter(rival => is_checked(key_of(rival.kept).1) and not are_alike(rival.kept, rival.other))
+    .map(rival => (key_of(rival.kept), reference_of(rival.kept)))
+  if tied.min() is some(((series, period), reference)) {
     fail Tie { series: "{series}", period: "{period}", reference: "{reference}" }
   }
 }
 
-fn refuse_ties_in_span<Series: Ordered + Shown + Copy + Owned, Period: Key + Ordered + Shown + Copy + Owned, Reference: Ordered + Shown + Copy + Owned>(
-  ties: [((Series, Period), Reference)],
+fn refuse_ties_in_span<Item, Series: Ordered + Shown + Copy + Owned, Period: Key + Ordered + Shown + Copy + Owned, Reference: Ordered + Shown + Copy + Owned>(
+  rivals: [Rival<Item>],
+  key_of: fn(Item) -> (Series, Period),
+  reference_of: fn(Item) -> Reference,
   span: [Period],
   step_back: fn(Period) -> List<Period>,
   policy: Policy,
+  are_alike: fn(Item, Item) -> Bool,
 ) fails Refusal | Tie {
-  spec has_tie = any tie in ties { is_taken_in(tie.0.1, span, step_back, policy) }
+  spec has_tie = any rival in rivals {
+    is_taken_in(key_of(rival.kept).1, span, step_back, policy)
+      and not are_alike(rival.kept, rival.other)
+  }
+
   claim if succeeds { not has_tie }
   claim if fails Refusal(_) { lookback.is_span_refused(span, step_back, policy) }
   claim if fails Tie(_) { has_tie }
 
   // The comparison plans the span for itself, so this only asks for the steps if it has to.
-  if ties.is_empty() { return }
+  if rivals.is_empty() { return }
 
   plan = lookback.plan_span(span, step_back, policy)
-  refuse_ties(ties, period => plan.includes(period))
+  refuse_ties(rivals, key_of, reference_of, period => plan.includes(period), are_alike)
 }

@@ -17,16 +17,17 @@ pub spec fn is_newest<Item, K: Equal, Reference: Equal>(
   }
 }
 
-// Whether an item shares its figure's highest revision with a version that's different.
-pub spec fn is_tied<Item: Equal, K: Equal, Reference: Equal>(
+// Whether an item shares its figure's highest revision with a version that differs from it.
+pub spec fn is_tied<Item, K: Equal, Reference: Equal>(
   item: Item,
   items: [Item],
   key_of: fn(Item) -> K,
   reference_of: fn(Item) -> Reference,
   revision_of: fn(Item) -> Int,
+  differs: fn(Item) -> Bool,
 ) -> Bool {
   is_newest(item, items, key_of, reference_of, revision_of) and any other in items {
-    other != item
+    differs(other)
       and key_of(other) == key_of(item)
       and reference_of(other) == reference_of(item)
       and revision_of(other) == revision_of(item)
@@ -34,7 +35,7 @@ pub spec fn is_tied<Item: Equal, K: Equal, Reference: Equal>(
 }
 
 // Whether `kept` has each figure of `items` just once, in a version with its highest revision.
-pub spec fn are_newest_of<Item: Equal, K: Equal, Reference: Equal>(
+pub spec fn are_newest_of<Item, K: Equal, Reference: Equal>(
   kept: [Item],
   items: [Item],
   key_of: fn(Item) -> K,
@@ -42,7 +43,7 @@ pub spec fn are_newest_of<Item: Equal, K: Equal, Reference: Equal>(
   revision_of: fn(Item) -> Int,
 ) -> Bool {
   (every one in kept {
-    items.has(one) and is_newest(one, items, key_of, reference_of, revision_of)
+    is_among(one, items) and is_newest(one, items, key_of, reference_of, revision_of)
   })
     and (every item in items {
       any one in kept {
@@ -54,6 +55,25 @@ pub spec fn are_newest_of<Item: Equal, K: Equal, Reference: Equal>(
         key_of(kept[i]) != key_of(kept[j]) or reference_of(kept[i]) != reference_of(kept[j])
       }
     }
+}
+
+// Whether a rival's other item is a newest version of the same figure as the one that was kept.
+spec fn is_rival<Item, K: Equal, Reference: Equal>(
+  rival: Rival<Item>,
+  items: [Item],
+  key_of: fn(Item) -> K,
+  reference_of: fn(Item) -> Reference,
+  revision_of: fn(Item) -> Int,
+) -> Bool {
+  is_among(rival.other, items)
+    and is_newest(rival.other, items, key_of, reference_of, revision_of)
+    and key_of(rival.other) == key_of(rival.kept)
+    and reference_of(rival.other) == reference_of(rival.kept)
+}
+
+// Unlike `has`, this doesn't use the items' own equality.
+pub spec fn is_among<Item>(one: Item, items: [Item]) -> Bool {
+  any item in items { identical(item, one) }
 }
 
 // Whether a period is in the span, or is chosen by one that is.

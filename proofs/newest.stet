@@ -12,7 +12,7 @@ spec fn are_made_of(
   newest.are_newest_of(kept, rows, key_of, reference_of, revision_of)
     and (every row in rows {
       if is_within(row, cutoff) {
-        not newest.is_tied(row, rows, key_of, reference_of, revision_of)
+        not newest.is_tied(row, rows, key_of, reference_of, revision_of, other => other != row)
       }
     })
     and (every row in kept {

@@ -37,10 +37,7 @@ fn pairs_of<Row: Equal + Copy>(
   )
 }
 
-fn report_of<Row: Equal + Copy>(
-  rows: [Row],
-  sale_of: pure fn(Row) -> Sale,
-) -> Report<Text, YearMonth> {
+fn report_of<Row: Copy>(rows: [Row], sale_of: pure fn(Row) -> Sale) -> Report<Text, YearMonth> {
   newest.compare_span_to_date(
     rows,
     row => (copy "Quay", month(sale_of(row).month)),
