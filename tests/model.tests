@@ -58,17 +58,20 @@ fn Calendar.draw_stray_time(self, edit rng: random.Rng, period: Int) -> Int {
 }
 
 fn actual(rows: [Row], calendar: Calendar, policy: Policy, cutoff: Cutoff<Int>?) -> Pairs {
-  limit =
-    cutoff else return lookback.compare(rows, key_of, period => calendar.step_back(period), policy)
+  actual_by(Call { rows, calendar, policy, cutoff }, period => calendar.step_back(period))
+}
+
+pub fn actual_by(call: Call, step_back: fn(Int) -> List<Int>) -> Pairs {
+  limit = call.cutoff else return lookback.compare(call.rows, key_of, step_back, call.policy)
 
   lookback.compare_to_date(
-    rows,
+    call.rows,
     key_of,
-    period => calendar.step_back(period),
-    policy,
+    step_back,
+    call.policy,
     limit,
     row => row.elapsed,
-    period => calendar.lengths[period],
+    period => call.calendar.lengths[period],
   )
 }
 

@@ -8,7 +8,7 @@ import ./model { Calendar, Call, Pairs, Row, WrongStep }
 import ./span_model { SpanCall }
 
 // A row's reference and revision are at its id. Only `asked.call` is used for pairs.
-data NewestCall {
+pub data NewestCall {
   asked: SpanCall,
   is_span: Bool,
   references: List<Int>,
@@ -17,7 +17,7 @@ data NewestCall {
 }
 
 // A caller's `==` may see more than a comparison uses, or less, or find nothing equal at all.
-type Equality = by_id | by_reference | like_nan
+pub type Equality = by_id | by_reference | like_nan
 
 // A row as the package is given it.
 type Item { row: Row, tag: F64 }
@@ -26,9 +26,9 @@ Item is Equal {
   fn equals(self, other: Item) -> Bool { @tag == other.tag }
 }
 
-type Answer = pairs(Pairs) | report(Report<Int, Int>) | refused(Refusal) | tied(Tie)
+pub type Answer = pairs(Pairs) | report(Report<Int, Int>) | refused(Refusal) | tied(Tie)
 
-fn answer(ask: fn() -> Answer fails Refusal | Tie) -> Answer {
+pub fn answer(ask: fn() -> Answer fails Refusal | Tie) -> Answer {
   ask() catch failure {
     match failure {
       Refusal(refusal) => :refused(refusal)
@@ -72,6 +72,10 @@ fn answer_of_pairs(pairs: [Pair<Item, Int, Int>]) -> Answer {
 }
 
 fn NewestCall.actual(self) -> Answer {
+  @actual_by(period => @asked.call.calendar.step_back(period))
+}
+
+pub fn NewestCall.actual_by(self, step_back: fn(Int) -> List<Int>) -> Answer {
   Call { rows, calendar, policy, cutoff } = @asked.call
   items = rows.map(row => @item_of(row))
   match (@is_span, cutoff) {
@@ -79,7 +83,7 @@ fn NewestCall.actual(self) -> Answer {
       newest.compare(
         items,
         item => model.key_of(item.row),
-        period => calendar.step_back(period),
+        step_back,
         policy,
         item => @reference_of(item.row),
         item => @revision_of(item.row),
@@ -89,7 +93,7 @@ fn NewestCall.actual(self) -> Answer {
       newest.compare_to_date(
         items,
         item => model.key_of(item.row),
-        period => calendar.step_back(period),
+        step_back,
         policy,
         now,
         item => item.row.elapsed,
@@ -102,7 +106,7 @@ fn NewestCall.actual(self) -> Answer {
       newest.compare_span(
         items,
         item => model.key_of(item.row),
-        period => calendar.step_back(period),
+        step_back,
         policy,
         @asked.span,
         item => @asked.amounts[item.row.id],
@@ -115,7 +119,7 @@ fn NewestCall.actual(self) -> Answer {
       newest.compare_span_to_date(
         items,
         item => model.key_of(item.row),
-        period => calendar.step_back(period),
+        step_back,
         policy,
         now,
         item => item.row.elapsed,
@@ -142,7 +146,7 @@ fn NewestCall.is_repeat(self, row: Row, other: Row) -> Bool {
 }
 
 // Both versions of a tie are kept here, so an answer that either could change would show it.
-fn NewestCall.kept(self) -> List<Row> {
+pub fn NewestCall.kept(self) -> List<Row> {
   rows = @asked.call.rows
   var kept = List<Row>()
   for row in rows {
@@ -189,7 +193,7 @@ fn NewestCall.expected(self) -> Answer {
 
 // Some calls have one reference, and some have so few revisions that ties are common. A few rows
 // are sent twice.
-fn draw_newest(call: Call, edit rng: random.Rng) -> NewestCall {
+pub fn draw_newest(call: Call, edit rng: random.Rng) -> NewestCall {
   reference_count = 1 + rng.below(3)
   revision_count = [3, 20, 1000][rng.below(3)]
   references = call.rows.map(_ => rng.below(reference_count))

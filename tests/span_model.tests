@@ -12,11 +12,15 @@ import random
 pub data SpanCall { call: Call, span: List<Int>, amounts: List<Int>, incomplete: List<(Int, Int)> }
 
 fn actual(asked: SpanCall) -> Report<Int, Int> {
+  actual_by(asked, period => asked.call.calendar.step_back(period))
+}
+
+pub fn actual_by(asked: SpanCall, step_back: fn(Int) -> List<Int>) -> Report<Int, Int> {
   Call { rows, calendar, policy, cutoff } = asked.call
   now = cutoff else return lookback.compare_span(
     rows,
     model.key_of,
-    period => calendar.step_back(period),
+    step_back,
     policy,
     asked.span,
     row => asked.amounts[row.id],
@@ -26,7 +30,7 @@ fn actual(asked: SpanCall) -> Report<Int, Int> {
   lookback.compare_span_to_date(
     rows,
     model.key_of,
-    period => calendar.step_back(period),
+    step_back,
     policy,
     now,
     row => row.elapsed,
@@ -82,7 +86,7 @@ pub fn chosen(call: Call, period: Int) -> List<Int> {
   if counterpart is :found(parts) { parts.map(part => part.period) } else { [] }
 }
 
-fn is_reached(call: Call, row: Row) -> Bool {
+pub fn is_reached(call: Call, row: Row) -> Bool {
   now = call.cutoff else return true
   row.period != now.period or row.elapsed <= now.elapsed
 }
