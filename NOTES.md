@@ -69,4 +69,3 @@ None.
 - A tie comes just before an item outside its period in the order of refusals, because it decides which
   items are checked. Of several ties, the first series, period and reference is named.
 - A repeat keeps the place of its first copy among a period's items.
-- If there's a tie that a span doesn't take in, the span's steps are asked for twice.

@@ -141,17 +141,17 @@ pub fn compare_span<Item: Copy, Series: Key + Ordered + Shown + Copy + Owned, Pe
   claim if plain succeeds { succeeds or fails Tie(_) }
   claim if fails Tie(_) { has_tie }
 
+  // Ties and totals go by one plan, since the step might not give the same answers again.
+  plan = lookback.plan_span(span, step_back, policy)
   (kept, rivals) = keep_newest(items, key_of, reference_of, revision_of)
-  refuse_ties_in_span(
+  refuse_ties(
     rivals,
     key_of,
     reference_of,
-    span,
-    step_back,
-    policy,
+    period => plan.includes(period),
     (a, b) => amount_of(a) == amount_of(b),
   )
-  lookback.compare_span(kept, key_of, step_back, policy, span, amount_of, is_incomplete)
+  lookback.total_by_plan(kept, key_of, plan, policy, amount_of, is_incomplete)
 }
 
 // Like `lookback.compare_span_to_date`. Here too, the cutoff applies to what's kept.
@@ -198,19 +198,20 @@ pub fn compare_span_to_date<Item: Copy, Series: Key + Ordered + Shown + Copy + O
   claim if plain succeeds { succeeds or fails Tie(_) }
   claim if fails Tie(_) { has_tie }
 
-  cutoff.check(length_of(cutoff.period))
+  length = length_of(cutoff.period)
+  cutoff.check(length)
+
+  plan = lookback.plan_span(span.filter(period => period <= cutoff.period), step_back, policy)
   (kept, rivals) = keep_newest(items, key_of, reference_of, revision_of)
-  refuse_ties_in_span(
+  refuse_ties(
     rivals,
     key_of,
     reference_of,
-    span.filter(period => period <= cutoff.period),
-    step_back,
-    policy,
+    period => plan.includes(period),
     (a, b) => elapsed_at(a) == elapsed_at(b) and amount_of(a) == amount_of(b),
   )
-  lookback.compare_span_to_date(
-    kept, key_of, step_back, policy, cutoff, elapsed_at, length_of, span, amount_of, is_incomplete,
+  lookback.total_by_plan_to_date(
+    kept, key_of, plan, policy, cutoff, length, elapsed_at, length_of, amount_of, is_incomplete,
   )
 }
 
@@ -315,29 +316,4 @@ fn refuse_ties<Item, Series: Ordered + Shown + Copy + Owned, Period: Ordered + S
   if tied.min() is some(((series, period), reference)) {
     fail Tie { series: "{series}", period: "{period}", reference: "{reference}" }
   }
-}
-
-fn refuse_ties_in_span<Item, Series: Ordered + Shown + Copy + Owned, Period: Key + Ordered + Shown + Copy + Owned, Reference: Ordered + Shown + Copy + Owned>(
-  rivals: [Rival<Item>],
-  key_of: fn(Item) -> (Series, Period),
-  reference_of: fn(Item) -> Reference,
-  span: [Period],
-  step_back: fn(Period) -> List<Period>,
-  policy: Policy,
-  are_alike: fn(Item, Item) -> Bool,
-) fails Refusal | Tie {
-  spec has_tie = any rival in rivals {
-    is_taken_in(key_of(rival.kept).1, span, step_back, policy)
-      and not are_alike(rival.kept, rival.other)
-  }
-
-  claim if succeeds { not has_tie }
-  claim if fails Refusal(_) { lookback.is_span_refused(span, step_back, policy) }
-  claim if fails Tie(_) { has_tie }
-
-  // The comparison plans the span for itself, so this only asks for the steps if it has to.
-  if rivals.is_empty() { return }
-
-  plan = lookback.plan_span(span, step_back, policy)
-  refuse_ties(rivals, key_of, reference_of, period => plan.includes(period), are_alike)
 }

@@ -84,10 +84,34 @@ pub fn compare_span<Item: Copy, Series: Key + Ordered + Shown + Copy + Owned, Pe
   }
 
   plan = plan_span(span, step_back, policy)
+  proof planned_are_consistent(
+    whole_entries(items, key_of, amount_of, plan),
+    plan,
+    span,
+    step_back,
+    policy,
+  )
+  total_by_plan(items, key_of, plan, policy, amount_of, is_incomplete)
+}
+
+// All that `compare_span` does once it has its plan. This has no step, so it can't ask one again.
+internal fn total_by_plan<Item: Copy, Series: Key + Ordered + Shown + Copy + Owned, Period: Key + Ordered + Shown + Copy + Owned>(
+  items: [Item],
+  key_of: pure fn(Item) -> (Series, Period),
+  plan: Plan<Period>,
+  policy: Policy,
+  amount_of: pure fn(Item) -> Int,
+  is_incomplete: pure fn(Series, Period) -> Bool,
+) -> Report<Series, Period> fails Refusal {
+  spec due = whole_entries(items, key_of, amount_of, plan)
+  claim if are_consistent(due) {
+    fails == (has_several_items(items, key_of, plan, policy) or has_large_sum(due, is_incomplete))
+      and if succeeds { is_report_of(result, due, is_incomplete) }
+  }
+
   check_several_items(items, key_of, plan, policy)
   entries = enter_items(items, key_of, amount_of, plan, (_, _) => true)
-  prove identical(entries, whole_entries(items, key_of, amount_of, plan))
-  proof planned_are_consistent(entries, plan, span, step_back, policy)
+  prove identical(entries, due)
   make_report(entries, is_incomplete)
 }
 
@@ -125,6 +149,42 @@ pub fn compare_span_to_date<Item: Copy, Series: Key + Ordered + Shown + Copy + O
 
   plan = plan_span(span.filter(period => period <= cutoff.period), step_back, policy)
   prove is_plan_of(plan, reached, step_back, policy)
+  proof planned_are_consistent(
+    entries_to_date(items, key_of, amount_of, plan, cutoff, elapsed_at, length_of),
+    plan,
+    reached,
+    step_back,
+    policy,
+  )
+  total_by_plan_to_date(
+    items, key_of, plan, policy, cutoff, length, elapsed_at, length_of, amount_of, is_incomplete,
+  )
+}
+
+// The same for `compare_span_to_date`. The cutoff's own period has `length`.
+internal fn total_by_plan_to_date<Item: Copy, Series: Key + Ordered + Shown + Copy + Owned, Period: Key + Ordered + Shown + Copy + Owned>(
+  items: [Item],
+  key_of: pure fn(Item) -> (Series, Period),
+  plan: Plan<Period>,
+  policy: Policy,
+  cutoff: Cutoff<Period>,
+  length: Size,
+  elapsed_at: pure fn(Item) -> Int,
+  length_of: pure fn(Period) -> Size,
+  amount_of: pure fn(Item) -> Int,
+  is_incomplete: pure fn(Series, Period) -> Bool,
+) -> Report<Series, Period> fails Refusal {
+  require 0 <= cutoff.elapsed <= length
+  proved require length == length_of(cutoff.period)
+
+  spec due = entries_to_date(items, key_of, amount_of, plan, cutoff, elapsed_at, length_of)
+  spec has_bad_item =
+    has_bad_item_to_date(items, key_of, plan, policy, cutoff, elapsed_at, length_of)
+  claim if are_consistent(due) {
+    fails == (has_bad_item or has_large_sum(due, is_incomplete))
+      and if succeeds { is_report_of(result, due, is_incomplete) }
+  }
+
   check_item_times(
     items.filter(item => plan.includes(key_of(item).1)),
     key_of,
@@ -138,8 +198,7 @@ pub fn compare_span_to_date<Item: Copy, Series: Key + Ordered + Shown + Copy + O
     so_far,
     items.filter(item => is_reached(cutoff, key_of(item).1, elapsed_at(item))),
   )
-  prove has_bad_item_to_date(items, key_of, plan, policy, cutoff, elapsed_at, length_of)
-    == has_several_items(so_far, key_of, plan, policy)
+  prove has_bad_item == has_several_items(so_far, key_of, plan, policy)
   check_several_items(so_far, key_of, plan, policy)
   entries = enter_items(so_far, key_of, amount_of, plan, (item, period) => {
     cutoff.matches(length, period, key_of(item).1, elapsed_at(item), length_of)
@@ -155,11 +214,7 @@ pub fn compare_span_to_date<Item: Copy, Series: Key + Ordered + Shown + Copy + O
       (item, period) => is_matched(cutoff, period, key_of(item).1, elapsed_at(item), length_of),
     ),
   )
-  prove identical(
-    entries,
-    entries_to_date(items, key_of, amount_of, plan, cutoff, elapsed_at, length_of),
-  )
-  proof planned_are_consistent(entries, plan, reached, step_back, policy)
+  prove identical(entries, due)
   make_report(entries, is_incomplete)
 }
 
