@@ -21,9 +21,12 @@ None.
 10. When I ask for the newest, a figure that was corrected counts once, in its newest version.
 11. A dropped version is in no pair, line or total. It isn't checked, and "my items" in the rules above
     are those that are kept.
+12. One call never asks my step twice about a period, so its first answer holds for the whole call.
 
 ## Other rules
 ### In every comparison
+- The step is asked only about periods that get a pair or are in the span, up to the cutoff's, and not
+  once the call is refused.
 - The caller chooses the same time or the same share, and there's no default.
 - Where the step gives no period, a policy only reports or refuses. A gap in the data is always
   reported, and never refused.

@@ -68,6 +68,8 @@ Don't add up pairs to get a total, since a series with no current item gets no p
 | `time.Date` | `same_date_last_year`, in which February 29 has no counterpart |
 | `calendars.Week` (ISO 8601) | `same_week_last_year`, `same_week_with_extra` (week 52 gets last year's 52 and 53), `fifty_two_weeks_earlier` |
 
+A call asks the step at most once about a period, and its answer holds for the whole call. So a step may be slow, or use a port.
+
 The policy has no defaults. With `:refuse`, the whole call fails with a `Refusal` that names the period.
 
 | Field | Applies when | Choices |

@@ -119,7 +119,8 @@ pub fn Counterpart.items<Item: Copy, Period>(self) -> List<Item>? {
 
 // Returns a pair for each series and period that has items, sorted by series and then by period.
 // `key_of` gives an item's series and period. `step_back` gives the earlier periods that correspond
-// to a period, in any order: usually one, but on an uneven calendar none or several.
+// to a period, in any order: usually one, but on an uneven calendar none or several. It's
+// asked at most once about each period.
 pub fn compare<Item: Copy, Series: Key + Ordered + Shown + Copy + Owned, Period: Key + Ordered + Shown + Copy + Owned>(
   items: [Item],
   key_of: pure fn(Item) -> (Series, Period),
@@ -188,6 +189,9 @@ pub fn compare<Item: Copy, Series: Key + Ordered + Shown + Copy + Owned, Period:
     identical(entry.value, items_at(items, key_of, entry.key.0, entry.key.1))
   }
 
+  // The step may be slow or change its answers, so each period's choice is kept for the next
+  // series.
+  var choices = Map<Period, Choice<Period>>()
   spec sorted = entries
   var pairs = List<Pair<Item, Series, Period>>()
   for at, entry in take entries {
@@ -197,12 +201,19 @@ pub fn compare<Item: Copy, Series: Key + Ordered + Shown + Copy + Owned, Period:
         and is_paired(pair, groups, step_back(pair.period), policy)
     }
 
+    invariant every known, choice in choices {
+      not is_step_refused(known, step_back(known), policy)
+        and is_choice_of(choice, step_back(known), policy)
+    }
+
     MapEntry { key: (series, period), value: group } = take entry
     if group.size > 1 and policy.several_items == :refuse {
       fail Refusal.several_items("{series}", "{period}")
     }
 
-    counterpart = find_counterpart(groups, series, period, step_back(period), policy)
+    choice =
+      choices.get_or_insert_by(period, () => choose_periods(period, step_back(period), policy))
+    counterpart = find_counterpart(groups, series, choice)
     pairs.push(Pair { series, period, items: group, counterpart })
   }
 
@@ -238,22 +249,22 @@ fn sorted_entries<K: Key + Ordered + Copy, V: Copy>(map: Map<K, V>) -> List<MapE
   map.entry_list().sorted_by(entry => entry.key)
 }
 
-fn find_counterpart<Item: Copy, Series: Key + Copy + Owned, Period: Key + Ordered + Shown + Copy + Owned>(
+fn find_counterpart<Item: Copy, Series: Key + Copy + Owned, Period: Key + Ordered + Copy + Owned>(
   groups: Map<(Series, Period), List<Item>>,
   series: Series,
-  period: Period,
-  candidates: [Period],
-  policy: Policy,
-) -> Counterpart<Item, Period> fails Refusal {
-  claim fails == is_step_refused(period, candidates, policy)
-  claim if fails refusal { is_step_fault(refusal, period, candidates, policy) }
-  claim if succeeds { follows_policy(result, candidates, policy) }
-  claim if succeeds { is_from_groups(result, groups, series) }
-  claim if succeeds {
-    has_groups_before_gap(result, groups, series, candidates, policy)
+  choice: Choice<Period>,
+) -> Counterpart<Item, Period> {
+  claim is_from_groups(result, groups, series)
+  claim every candidates: List<Period> {
+    every policy: Policy {
+      if is_choice_of(choice, candidates, policy) {
+        follows_policy(result, candidates, policy)
+          and has_groups_before_gap(result, groups, series, candidates, policy)
+      }
+    }
   }
 
-  match take choose_periods(period, candidates, policy) {
+  match choice {
     :chosen(periods) => look_up(groups, series, periods)
     :no_period => :missing(:no_period)
     :ambiguous(periods) => :ambiguous(periods)

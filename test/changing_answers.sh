@@ -76,8 +76,8 @@ done
 span_to_date effect-not-allowed "$key" '_ => 1' "$word" "_ => { $clock; 1 }"
 span_to_date effect-not-allowed "$key" '_ => 1' "$word" '_ => 1' "_ => { $clock; 30 }"
 
-# A step is asked once for each pair or period of a span, in their order, so it may keep a cache or
-# use a port.
+# A step is asked at most once about a period, in an order that the input's doesn't change, so it may
+# keep a cache or use a port.
 step='month => { calls += 1; _ = Clock.now(); [month - 1] }'
 expect_of_key passes "$key"
 for call in span span_to_date; do $call passes "$key" '_ => 1' "$word"; done
