@@ -15,6 +15,15 @@ part newest/rules
 
 import ./lookback { Cutoff, Pair, Policy, Refusal, Report }
 
+// How far a reference holds, and so which items are versions of one figure.
+pub type References =
+  // Within its series and period, as a day's number does. A correction that moves a figure to
+  // another series or period makes a second one, and both count.
+  | within_period
+  // Across the whole input, as a receipt's number may. A figure counts only where its newest
+  // version lies.
+  | across_input
+
 // Why a call was refused: two versions of this figure differ, and share its highest revision.
 // Keeping both would count it twice, and keeping either would be a guess.
 pub data Tie { series: Text, period: Text, reference: Text }
@@ -33,6 +42,7 @@ pub fn compare<Item: Equal + Copy, Series: Key + Ordered + Shown + Copy + Owned,
   policy: Policy,
   reference_of: pure fn(Item) -> Reference,
   revision_of: pure fn(Item) -> Int,
+  _references: References = :within_period,
 ) -> List<Pair<Item, Series, Period>> fails Refusal | Tie {
   // Unless there's a tie, the answer is that of the plain comparison on what's kept.
   spec plain = lookback.compare(
@@ -66,6 +76,7 @@ pub fn compare_to_date<Item: Equal + Copy, Series: Key + Ordered + Shown + Copy 
   length_of: pure fn(Period) -> Size,
   reference_of: pure fn(Item) -> Reference,
   revision_of: pure fn(Item) -> Int,
+  _references: References = :within_period,
 ) -> List<Pair<Item, Series, Period>> fails Refusal | Tie {
   spec plain = lookback.compare_to_date(
     keep_newest(items, key_of, reference_of, revision_of).0,
@@ -115,6 +126,7 @@ pub fn compare_span<Item: Copy, Series: Key + Ordered + Shown + Copy + Owned, Pe
   is_incomplete: pure fn(Series, Period) -> Bool,
   reference_of: pure fn(Item) -> Reference,
   revision_of: pure fn(Item) -> Int,
+  _references: References = :within_period,
 ) -> Report<Series, Period> fails Refusal | Tie {
   spec plain = lookback.compare_span(
     keep_newest(items, key_of, reference_of, revision_of).0,
@@ -168,6 +180,7 @@ pub fn compare_span_to_date<Item: Copy, Series: Key + Ordered + Shown + Copy + O
   is_incomplete: pure fn(Series, Period) -> Bool,
   reference_of: pure fn(Item) -> Reference,
   revision_of: pure fn(Item) -> Int,
+  _references: References = :within_period,
 ) -> Report<Series, Period> fails Refusal | Tie {
   spec reached = span.filter(period => period <= cutoff.period)
   spec plain = lookback.compare_span_to_date(
