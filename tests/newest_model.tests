@@ -3,7 +3,7 @@
 
 import lookback { Pair, Part, Policy, Portion, Refusal, Report }
 import random
-import lookback/newest { Tie }
+import lookback/newest { References, Tie }
 import ./model { Calendar, Call, Pairs, Row, WrongStep }
 import ./span_model { SpanCall }
 
@@ -14,6 +14,7 @@ pub data NewestCall {
   references: List<Int>,
   revisions: List<Int>,
   equality: Equality,
+  scope: References,
 }
 
 // A caller's `==` may see more than a comparison uses, or less, or find nothing equal at all.
@@ -87,6 +88,7 @@ pub fn NewestCall.actual_by(self, step_back: fn(Int) -> List<Int>) -> Answer {
         policy,
         item => @reference_of(item.row),
         item => @revision_of(item.row),
+        @scope,
       )
     )
     (false, some(now)) => answer_of_pairs(
@@ -100,6 +102,7 @@ pub fn NewestCall.actual_by(self, step_back: fn(Int) -> List<Int>) -> Answer {
         period => calendar.lengths[period],
         item => @reference_of(item.row),
         item => @revision_of(item.row),
+        @scope,
       )
     )
     (true, none) => :report(
@@ -113,6 +116,7 @@ pub fn NewestCall.actual_by(self, step_back: fn(Int) -> List<Int>) -> Answer {
         (series, period) => @asked.incomplete.has((series, period)),
         item => @reference_of(item.row),
         item => @revision_of(item.row),
+        @scope,
       )
     )
     (true, some(now)) => :report(
@@ -129,17 +133,25 @@ pub fn NewestCall.actual_by(self, step_back: fn(Int) -> List<Int>) -> Answer {
         (series, period) => @asked.incomplete.has((series, period)),
         item => @reference_of(item.row),
         item => @revision_of(item.row),
+        @scope,
       )
     )
   }
 }
 
-fn NewestCall.figure_of(self, row: Row) -> (Int, Int, Int) {
+fn NewestCall.name_of(self, row: Row) -> (Int, Int, Int) {
   (row.series, row.period, @reference_of(row))
 }
 
+fn NewestCall.is_same_figure(self, row: Row, other: Row) -> Bool {
+  match @scope {
+    :within_period => @name_of(row) == @name_of(other)
+    :across_input => @reference_of(row) == @reference_of(other)
+  }
+}
+
 fn NewestCall.is_repeat(self, row: Row, other: Row) -> Bool {
-  if @figure_of(row) != @figure_of(other) { return false }
+  if @name_of(row) != @name_of(other) { return false }
   if @asked.call.cutoff is not none and row.elapsed != other.elapsed { return false }
   if @is_span { return @asked.amounts[row.id] == @asked.amounts[other.id] }
   @item_of(row) == @item_of(other)
@@ -151,13 +163,18 @@ pub fn NewestCall.kept(self) -> List<Row> {
   var kept = List<Row>()
   for row in rows {
     is_corrected = rows.any(other => {
-      @figure_of(other) == @figure_of(row) and @revision_of(other) > @revision_of(row)
+      @is_same_figure(row, other) and @revision_of(other) > @revision_of(row)
     })
 
     if not is_corrected and not kept.any(other => @is_repeat(row, other)) { kept.push(row) }
   }
 
   kept
+}
+
+fn NewestCall.tied(self) -> List<Row> {
+  kept = @kept()
+  kept.filter(row => kept.count(other => @is_same_figure(row, other)) > 1)
 }
 
 // Fails with any refusal that NOTES.md puts before a tie.
@@ -174,27 +191,26 @@ fn NewestCall.checked_periods(self) -> List<Int> {
 }
 
 fn NewestCall.expected(self) -> Answer {
-  rows = @kept()
   periods = @checked_periods()
-  figures = rows.map(row => @figure_of(row))
-  for (series, period, reference) in figures.sorted() {
-    if periods.has(period) and figures.count(other => other == (series, period, reference)) > 1 {
+  for (series, period, reference) in @tied().map(row => @name_of(row)).sorted() {
+    if periods.has(period) {
       fail Tie { series: "{series}", period: "{period}", reference: "{reference}" }
     }
   }
 
-  call = Call { ..@asked.call, rows }
+  call = Call { ..@asked.call, rows: @kept() }
   if @is_span {
     return :report(span_model.expected(SpanCall { ..@asked, call }))
   }
 
-  :pairs(model.model(rows, call.calendar, call.policy, call.cutoff))
+  :pairs(model.model(call.rows, call.calendar, call.policy, call.cutoff))
 }
 
 // Some calls have one reference, and some have so few revisions that ties are common. A few rows
-// are sent twice.
+// are sent twice. References that hold across the input are more varied, or few rows would be kept.
 pub fn draw_newest(call: Call, edit rng: random.Rng) -> NewestCall {
-  reference_count = 1 + rng.below(3)
+  scope = References.all[rng.below(2)]
+  reference_count = 1 + rng.below(if scope == :across_input { 30 } else { 3 })
   revision_count = [3, 20, 1000][rng.below(3)]
   references = call.rows.map(_ => rng.below(reference_count))
   revisions = call.rows.map(_ => rng.below(revision_count) - revision_count / 2)
@@ -202,7 +218,15 @@ pub fn draw_newest(call: Call, edit rng: random.Rng) -> NewestCall {
   var asked = span_model.draw_span(call, edit rng)
   asked.call.rows += call.rows.filter(_ => rng.below(8) == 0)
   equality = Equality.all[rng.below(3)]
-  var drawn = NewestCall { asked, is_span: rng.below(2) == 0, references, revisions, equality }
+  var drawn = NewestCall {
+    asked,
+    is_span: rng.below(2) == 0,
+    references,
+    revisions,
+    equality,
+    scope,
+  }
+
   for _ in 0..rng.below(3) { drawn.send_again(edit rng) }
   drawn
 }
@@ -272,28 +296,24 @@ test "in each comparison, the draws reach a tie that's refused, one that isn't, 
   }
 
   policy = Policy { no_period: :report, several_periods: :together, several_items: :refuse }
-  var rng = random.new(1), seen = Set<(Bool, Bool, Text)>()
+  var rng = random.new(1), seen = Set<(Bool, Bool, References, Text)>()
   for _ in 0..100 {
     for call in model.draw_calls(calendar, policy, :same_time, edit rng) {
       asked = draw_newest(call, edit rng)
       given = answer(() => asked.actual())
       expect given == answer(() => asked.expected())
 
-      figures = asked.kept().map(row => asked.figure_of(row))
       outcome: Text = match given {
         :refused(_) => continue
         :tied(_) => "refused"
-        :pairs(_) | :report(_) => if Set.of(figures).size < figures.size {
-          "let by"
-        } else {
-          "none"
-        }
+        :pairs(_) | :report(_) => if asked.tied().size > 0 { "let by" } else { "none" }
       }
 
-      seen.add((asked.is_span, call.cutoff is none, outcome))
+      seen.add((asked.is_span, call.cutoff is none, asked.scope, outcome))
     }
   }
 
   // `compare` checks every period, so it lets no tie by.
-  expect seen.size == 4 * 3 - 1 and not seen.has((false, true, "let by"))
+  expect seen.size == (4 * 3 - 1) * 2
+  for scope in References.all { expect not seen.has((false, true, scope, "let by")) }
 }
