@@ -18,7 +18,8 @@ None.
 8. Like-for-like totals cover the same series and corresponding periods on both sides, and nothing
    missing ever passes for zero.
 9. Shuffling my items or my span changes no line, total or refusal, whatever equality my items have.
-10. When I ask for the newest, a figure that was corrected counts once, in its newest version.
+10. When I ask for the newest, a figure that was corrected counts once, in its newest version. If my
+    references hold across the input, it counts at most once on a side, and only where that version lies.
 11. A dropped version is in no pair, line or total. It isn't checked, and "my items" in the rules above
     are those that are kept.
 12. One call never asks my step twice about a period, so its first answer holds for the whole call.
@@ -66,9 +67,6 @@ None.
   several items at fault, the first series and period is named.
 
 ### With the newest alone
-- A correction that moves a figure to another series or period makes a second figure, and both are kept.
-- A tie is only refused in a period whose items are checked, so not after the cutoff's period, nor in
-  one that a span doesn't take in. It's refused there even if both versions lie beyond a cutoff.
 - A tie comes just before an item outside its period in the order of refusals, because it decides which
-  items are checked. Of several ties, the first series, period and reference is named.
+  items are checked.
 - A repeat keeps the place of its first copy among a period's items.

@@ -177,7 +177,7 @@ If your feed keeps a figure's old versions, call `compare`, `compare_to_date`, `
 - `reference_of` says which figure an item is, such as a day or a receipt's number. It can be of any type that a series can.
 - `revision_of` gives its revision, which can be any Int.
 
-Items with the same series, period and reference are versions of one figure, and only the one with the highest revision is kept. The answer is just what it would be if the others had never been in the input. So they aren't checked, and the cutoff and `several_items` apply to what's kept.
+Only the version of a figure with the highest revision is kept. The answer is just what it would be if the others had never been in the input. So they aren't checked, and the cutoff and `several_items` apply to what's kept.
 
 ```stet
 import reports/lookback { Policy }
@@ -211,6 +211,33 @@ fn main() {
 ```
 2027-01: 125, was 105
 ```
+
+### A correction that moves a figure
+One more argument, `references`, says which items are versions of one figure:
+
+| `references` | Versions of one figure have | Suits |
+|-|-|-|
+| `:within_period`, if you don't say | The same series, period and reference | A reference that recurs, such as a day's number |
+| `:across_input` | The same reference, whatever their series or period | One that doesn't, such as a receipt's number |
+
+**Without `:across_input`, a sale that's moved to another period or series counts twice.** Say that receipt 7 is 110 on January 31, and at revision 2 is on February 1. A year to date has 220, unless you ask like this:
+
+```stet
+report = newest.compare_span(
+  sales,
+  sale => (sale.store, sale.day.year_month()),
+  calendars.same_month_last_year,
+  policy,
+  months,
+  sale => sale.amount,
+  (_, _) => false,
+  sale => sale.receipt,
+  sale => sale.revision,
+  references: :across_input,
+)
+```
+
+It then has 110, in February. The newest version counts where it now lies, and if that's beyond the cutoff or outside the report, no older one stands in for it. If each store numbers its own receipts, two stores' sales would pass for one, so use a reference that no other sale has.
 
 ### Repeats and ties
 Versions that share a figure's highest revision are a repeat, which counts once, exactly when:

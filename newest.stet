@@ -1,8 +1,8 @@
 // The comparisons of `lookback`, for a feed that keeps a figure's old versions beside its newest.
 //
 // Each takes two more arguments. `reference_of` says which figure an item is, such as a day or a
-// receipt's number, and `revision_of` gives its revision. Items with the same series, period and
-// reference are versions of one figure, and only the one with the highest revision is compared.
+// receipt's number, and `revision_of` gives its revision. Of a figure's versions, only the one with
+// the highest revision is compared. A third, `references`, may say that they hold across the input.
 //
 // Versions that share that revision count once if they agree in all that the comparison uses, and
 // are otherwise a tie. A span uses only times and amounts, so it can't ask whether items are equal.
@@ -42,24 +42,24 @@ pub fn compare<Item: Equal + Copy, Series: Key + Ordered + Shown + Copy + Owned,
   policy: Policy,
   reference_of: pure fn(Item) -> Reference,
   revision_of: pure fn(Item) -> Int,
-  _references: References = :within_period,
+  references: References = :within_period,
 ) -> List<Pair<Item, Series, Period>> fails Refusal | Tie {
   // Unless there's a tie, the answer is that of the plain comparison on what's kept.
   spec plain = lookback.compare(
-    keep_newest(items, key_of, reference_of, revision_of).0,
+    keep_newest(items, key_of, reference_of, revision_of, references).0,
     key_of,
     step_back,
     policy,
   )
   spec has_tie = any item in items {
-    is_tied(item, items, key_of, reference_of, revision_of, other => other != item)
+    is_tied(item, items, key_of, reference_of, revision_of, references, other => other != item)
   }
 
   claim if succeeds { not has_tie and plain succeeds and identical(result, plain) }
   claim if plain succeeds { succeeds or fails Tie(_) }
   claim if fails Tie(_) { has_tie }
 
-  (kept, rivals) = keep_newest(items, key_of, reference_of, revision_of)
+  (kept, rivals) = keep_newest(items, key_of, reference_of, revision_of, references)
   refuse_ties(rivals, key_of, reference_of, _ => true, (a, b) => a == b)
   lookback.compare(kept, key_of, step_back, policy)
 }
@@ -76,10 +76,10 @@ pub fn compare_to_date<Item: Equal + Copy, Series: Key + Ordered + Shown + Copy 
   length_of: pure fn(Period) -> Size,
   reference_of: pure fn(Item) -> Reference,
   revision_of: pure fn(Item) -> Int,
-  _references: References = :within_period,
+  references: References = :within_period,
 ) -> List<Pair<Item, Series, Period>> fails Refusal | Tie {
   spec plain = lookback.compare_to_date(
-    keep_newest(items, key_of, reference_of, revision_of).0,
+    keep_newest(items, key_of, reference_of, revision_of, references).0,
     key_of,
     step_back,
     policy,
@@ -95,6 +95,7 @@ pub fn compare_to_date<Item: Equal + Copy, Series: Key + Ordered + Shown + Copy 
         key_of,
         reference_of,
         revision_of,
+        references,
         other => elapsed_at(other) != elapsed_at(item) or other != item,
       )
   }
@@ -104,7 +105,7 @@ pub fn compare_to_date<Item: Equal + Copy, Series: Key + Ordered + Shown + Copy 
   claim if fails Tie(_) { has_tie }
 
   cutoff.check(length_of(cutoff.period))
-  (kept, rivals) = keep_newest(items, key_of, reference_of, revision_of)
+  (kept, rivals) = keep_newest(items, key_of, reference_of, revision_of, references)
   refuse_ties(
     rivals,
     key_of,
@@ -126,10 +127,10 @@ pub fn compare_span<Item: Copy, Series: Key + Ordered + Shown + Copy + Owned, Pe
   is_incomplete: pure fn(Series, Period) -> Bool,
   reference_of: pure fn(Item) -> Reference,
   revision_of: pure fn(Item) -> Int,
-  _references: References = :within_period,
+  references: References = :within_period,
 ) -> Report<Series, Period> fails Refusal | Tie {
   spec plain = lookback.compare_span(
-    keep_newest(items, key_of, reference_of, revision_of).0,
+    keep_newest(items, key_of, reference_of, revision_of, references).0,
     key_of,
     step_back,
     policy,
@@ -145,6 +146,7 @@ pub fn compare_span<Item: Copy, Series: Key + Ordered + Shown + Copy + Owned, Pe
         key_of,
         reference_of,
         revision_of,
+        references,
         other => amount_of(other) != amount_of(item),
       )
   }
@@ -155,7 +157,7 @@ pub fn compare_span<Item: Copy, Series: Key + Ordered + Shown + Copy + Owned, Pe
 
   // Ties and totals go by one plan, since the step might not give the same answers again.
   plan = lookback.plan_span(span, step_back, policy)
-  (kept, rivals) = keep_newest(items, key_of, reference_of, revision_of)
+  (kept, rivals) = keep_newest(items, key_of, reference_of, revision_of, references)
   refuse_ties(
     rivals,
     key_of,
@@ -180,11 +182,11 @@ pub fn compare_span_to_date<Item: Copy, Series: Key + Ordered + Shown + Copy + O
   is_incomplete: pure fn(Series, Period) -> Bool,
   reference_of: pure fn(Item) -> Reference,
   revision_of: pure fn(Item) -> Int,
-  _references: References = :within_period,
+  references: References = :within_period,
 ) -> Report<Series, Period> fails Refusal | Tie {
   spec reached = span.filter(period => period <= cutoff.period)
   spec plain = lookback.compare_span_to_date(
-    keep_newest(items, key_of, reference_of, revision_of).0,
+    keep_newest(items, key_of, reference_of, revision_of, references).0,
     key_of,
     step_back,
     policy,
@@ -203,6 +205,7 @@ pub fn compare_span_to_date<Item: Copy, Series: Key + Ordered + Shown + Copy + O
         key_of,
         reference_of,
         revision_of,
+        references,
         other => elapsed_at(other) != elapsed_at(item) or amount_of(other) != amount_of(item),
       )
   }
@@ -215,7 +218,7 @@ pub fn compare_span_to_date<Item: Copy, Series: Key + Ordered + Shown + Copy + O
   cutoff.check(length)
 
   plan = lookback.plan_span(span.filter(period => period <= cutoff.period), step_back, policy)
-  (kept, rivals) = keep_newest(items, key_of, reference_of, revision_of)
+  (kept, rivals) = keep_newest(items, key_of, reference_of, revision_of, references)
   refuse_ties(
     rivals,
     key_of,
@@ -238,41 +241,44 @@ fn keep_newest<Item: Copy, K: Key + Copy + Owned, Reference: Key + Copy + Owned>
   key_of: fn(Item) -> K,
   reference_of: fn(Item) -> Reference,
   revision_of: fn(Item) -> Int,
+  references: References,
 ) -> (List<Item>, List<Rival<Item>>) {
-  claim are_newest_of(result.0, items, key_of, reference_of, revision_of)
+  claim are_newest_of(result.0, items, key_of, reference_of, revision_of, references)
   claim every rival in result.1 {
-    is_among(rival.kept, result.0) and is_rival(rival, items, key_of, reference_of, revision_of)
+    is_among(rival.kept, result.0)
+      and is_rival(rival, items, key_of, reference_of, revision_of, references)
   }
 
   claim every item in items {
-    if is_newest(item, items, key_of, reference_of, revision_of) {
+    if is_newest(item, items, key_of, reference_of, revision_of, references) {
       is_among(item, result.0) or any rival in result.1 { identical(rival.other, item) }
     }
   }
 
-  highest = highest_revisions(items, key_of, reference_of, revision_of)
-  var kept = Map<(K, Reference), read Item>(), rivals = List<Rival<Item>>()
+  highest =
+    highest_revisions(items, item => figure_of(item, key_of, reference_of, references), revision_of)
+  var kept = Map<(K?, Reference), read Item>(), rivals = List<Rival<Item>>()
   for at, item in items {
     invariant every figure, one in kept {
-      (key_of(one), reference_of(one)) == figure
+      figure_of(one, key_of, reference_of, references) == figure
         and is_among(one, items)
-        and is_newest(one, items, key_of, reference_of, revision_of)
+        and is_newest(one, items, key_of, reference_of, revision_of, references)
     }
 
     invariant every done in items[..at] {
-      if is_newest(done, items, key_of, reference_of, revision_of) {
-        kept.get((key_of(done), reference_of(done))) is some(one)
+      if is_newest(done, items, key_of, reference_of, revision_of, references) {
+        kept.get(figure_of(done, key_of, reference_of, references)) is some(one)
           and (identical(one, done) or any rival in rivals { identical(rival.other, done) })
       }
     }
 
     invariant every rival in rivals {
-      kept.get((key_of(rival.other), reference_of(rival.other))) is some(one)
+      kept.get(figure_of(rival.other, key_of, reference_of, references)) is some(one)
         and identical(one, rival.kept)
-        and is_rival(rival, items, key_of, reference_of, revision_of)
+        and is_rival(rival, items, key_of, reference_of, revision_of, references)
     }
 
-    figure = (key_of(item), reference_of(item))
+    figure = figure_of(item, key_of, reference_of, references)
     if highest.get(figure) != revision_of(item) { continue }
     match kept.get(figure) {
       none => kept[figure] = item
@@ -283,35 +289,45 @@ fn keep_newest<Item: Copy, K: Key + Copy + Owned, Reference: Key + Copy + Owned>
   (kept.map((_, item) => copy item), rivals)
 }
 
-fn highest_revisions<Item, K: Key + Copy + Owned, Reference: Key + Copy + Owned>(
-  items: [Item],
+// What a figure's versions have in common.
+fn figure_of<Item, K: Owned, Reference: Owned>(
+  item: Item,
   key_of: fn(Item) -> K,
   reference_of: fn(Item) -> Reference,
+  references: References,
+) -> (K?, Reference) {
+  match references {
+    :within_period => (some(key_of(item)), reference_of(item))
+    :across_input => (none, reference_of(item))
+  }
+}
+
+fn highest_revisions<Item, Figure: Key + Copy + Owned>(
+  items: [Item],
+  identify: fn(Item) -> Figure,
   revision_of: fn(Item) -> Int,
-) -> Map<(K, Reference), Int> {
+) -> Map<Figure, Int> {
   claim every item in items {
-    result.get((key_of(item), reference_of(item))) is some(revision)
-      and revision >= revision_of(item)
+    result.get(identify(item)) is some(revision) and revision >= revision_of(item)
   }
 
   claim every figure, revision in result {
-    any item in items {
-      (key_of(item), reference_of(item)) == figure and revision_of(item) == revision
-    }
+    any item in items { identify(item) == figure and revision_of(item) == revision }
   }
 
-  var highest = Map<(K, Reference), Int>()
+  var highest = Map<Figure, Int>()
   for item in items {
     revision = revision_of(item)
-    edit so_far = highest.get_or_insert((key_of(item), reference_of(item)), revision)
+    edit so_far = highest.get_or_insert(identify(item), revision)
     so_far = max(so_far, revision)
   }
 
   highest
 }
 
-// A rival is a repeat if it's alike, and otherwise a tie. A tie in a period that the comparison
-// doesn't look at can't change its answer, so it's let by.
+// A rival is a repeat if it's alike and in the same series and period, and otherwise a tie. A tie
+// that's all in periods that the comparison doesn't look at can't change its answer, so it's let
+// by.
 fn refuse_ties<Item, Series: Ordered + Shown + Copy + Owned, Period: Ordered + Shown + Copy + Owned, Reference: Ordered + Shown + Copy + Owned>(
   rivals: [Rival<Item>],
   key_of: fn(Item) -> (Series, Period),
@@ -320,12 +336,17 @@ fn refuse_ties<Item, Series: Ordered + Shown + Copy + Owned, Period: Ordered + S
   are_alike: fn(Item, Item) -> Bool,
 ) fails Tie {
   claim fails == any rival in rivals {
-    is_checked(key_of(rival.kept).1) and not are_alike(rival.kept, rival.other)
+    (is_checked(key_of(rival.kept).1) or is_checked(key_of(rival.other).1))
+      and not (key_of(rival.kept) == key_of(rival.other) and are_alike(rival.kept, rival.other))
   }
 
-  tied = rivals
-    .filter(rival => is_checked(key_of(rival.kept).1) and not are_alike(rival.kept, rival.other))
-    .map(rival => (key_of(rival.kept), reference_of(rival.kept)))
+  var tied = List<((Series, Period), Reference)>()
+  for Rival { kept, other } in rivals {
+    keys = [key_of(kept), key_of(other)]
+    first = keys.filter(key => is_checked(key.1)).min() else continue
+    if keys[0] != keys[1] or not are_alike(kept, other) { tied.push((first, reference_of(kept))) }
+  }
+
   if tied.min() is some(((series, period), reference)) {
     fail Tie { series: "{series}", period: "{period}", reference: "{reference}" }
   }

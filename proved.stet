@@ -12,7 +12,7 @@ import ./lookback {
   Choice, Comparison, Counterpart, Cutoff, Entry, Line, Pair, Plan, Policy, Posting, Report, Side,
   Sums, Totals,
 }
-import ./newest
+import ./newest { References }
 
 pub data Row { series: Int, period: Int, elapsed: Int, value: Int, reference: Int, revision: Int }
 

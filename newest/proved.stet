@@ -11,16 +11,17 @@ pub fn compare_newest(
   calendar: Calendar,
   policy: Policy,
   cutoff: Cutoff<Int>?,
+  references: References,
 ) -> List<Pair<Row, Int, Int>> {
   claim never panics
 
   // No old version is on either side of a pair, and no figure is there twice.
   claim if succeeds {
-    every pair in result { has_only_newest(pair, rows) }
+    every pair in result { has_only_newest(pair, rows, references) }
   }
 
   // Nor is a figure lost, if its newest version is within the cutoff.
-  claim if succeeds { loses_no_figure(result, rows, cutoff) }
+  claim if succeeds { loses_no_figure(result, rows, cutoff, references) }
 
   pairs = match cutoff {
     none => newest.compare(
@@ -30,6 +31,7 @@ pub fn compare_newest(
       policy,
       reference_of,
       revision_of,
+      references,
     )
     some(now) => newest.compare_to_date(
       rows,
@@ -41,26 +43,32 @@ pub fn compare_newest(
       period => calendar.length_of(period),
       reference_of,
       revision_of,
+      references,
     )
   }
 
-  prove any kept: List<Row> { are_made_of(pairs, kept, rows, cutoff) }
+  prove any kept: List<Row> { are_made_of(pairs, kept, rows, cutoff, references) }
   prove every kept: List<Row> {
-    if are_made_of(pairs, kept, rows, cutoff) {
-      (every pair in pairs { has_only_newest(pair, rows) }) and loses_no_figure(pairs, rows, cutoff)
+    if are_made_of(pairs, kept, rows, cutoff, references) {
+      (every pair in pairs { has_only_newest(pair, rows, references) })
+        and loses_no_figure(pairs, rows, cutoff, references)
     }
   } by {
-    prove every pair in pairs { has_only_newest(pair, rows) } by {
-      pair_has_only_newest(pair, kept, rows, cutoff)
+    prove every pair in pairs { has_only_newest(pair, rows, references) } by {
+      pair_has_only_newest(pair, kept, rows, cutoff, references)
     }
 
-    no_figure_is_lost(pairs, kept, rows, cutoff)
+    no_figure_is_lost(pairs, kept, rows, cutoff, references)
   }
 
   pairs
 }
 
-pub fn compare_newest_span(rows: [Row], request: Request) -> Report<Int, Int> {
+pub fn compare_newest_span(
+  rows: [Row],
+  request: Request,
+  references: References,
+) -> Report<Int, Int> {
   claim never panics
 
   cutoff = request.cutoff else return newest.compare_span(
@@ -73,6 +81,7 @@ pub fn compare_newest_span(rows: [Row], request: Request) -> Report<Int, Int> {
     (series, period) => request.is_incomplete(series, period),
     reference_of,
     revision_of,
+    references,
   )
 
   newest.compare_span_to_date(
@@ -88,28 +97,38 @@ pub fn compare_newest_span(rows: [Row], request: Request) -> Report<Int, Int> {
     (series, period) => request.is_incomplete(series, period),
     reference_of,
     revision_of,
+    references,
   )
 }
 
-pub spec fn is_same_figure(a: Row, b: Row) -> Bool {
-  a.series == b.series and a.period == b.period and a.reference == b.reference
+pub spec fn is_same_figure(a: Row, b: Row, references: References) -> Bool {
+  match references {
+    :within_period => a.series == b.series and a.period == b.period and a.reference == b.reference
+    :across_input => a.reference == b.reference
+  }
 }
 
-pub spec fn is_corrected(row: Row, rows: [Row]) -> Bool {
-  any other in rows { is_same_figure(row, other) and other.revision > row.revision }
+pub spec fn is_corrected(row: Row, rows: [Row], references: References) -> Bool {
+  any other in rows {
+    is_same_figure(row, other, references) and other.revision > row.revision
+  }
 }
 
-pub spec fn has_only_newest(pair: Pair<Row, Int, Int>, rows: [Row]) -> Bool {
-  are_each_newest(pair.items, rows)
+pub spec fn has_only_newest(
+  pair: Pair<Row, Int, Int>,
+  rows: [Row],
+  references: References,
+) -> Bool {
+  are_each_newest(pair.items, rows, references)
     and if pair.counterpart is :found(parts) {
-      every part in parts { are_each_newest(part.items, rows) }
+      every part in parts { are_each_newest(part.items, rows, references) }
     }
 }
 
-pub spec fn are_each_newest(some_rows: [Row], rows: [Row]) -> Bool {
-  (every row in some_rows { rows.has(row) and not is_corrected(row, rows) })
+pub spec fn are_each_newest(some_rows: [Row], rows: [Row], references: References) -> Bool {
+  (every row in some_rows { rows.has(row) and not is_corrected(row, rows, references) })
     and every j in 0..some_rows.size {
-      every i in 0..j { not is_same_figure(some_rows[i], some_rows[j]) }
+      every i in 0..j { not is_same_figure(some_rows[i], some_rows[j], references) }
     }
 }
 
@@ -121,9 +140,10 @@ pub spec fn loses_no_figure(
   pairs: [Pair<Row, Int, Int>],
   rows: [Row],
   cutoff: Cutoff<Int>?,
+  references: References,
 ) -> Bool {
   every row in rows {
-    if is_within(row, cutoff) and not is_corrected(row, rows) {
+    if is_within(row, cutoff) and not is_corrected(row, rows, references) {
       any pair in pairs { pair.items.has(row) }
     }
   }

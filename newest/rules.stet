@@ -2,6 +2,16 @@
 
 part of newest
 
+pub spec fn is_same_figure<Item, K: Equal, Reference: Equal>(
+  a: Item,
+  b: Item,
+  key_of: fn(Item) -> K,
+  reference_of: fn(Item) -> Reference,
+  references: References,
+) -> Bool {
+  reference_of(a) == reference_of(b) and (references == :across_input or key_of(a) == key_of(b))
+}
+
 // Whether no version of an item's figure has a higher revision.
 pub spec fn is_newest<Item, K: Equal, Reference: Equal>(
   item: Item,
@@ -9,28 +19,30 @@ pub spec fn is_newest<Item, K: Equal, Reference: Equal>(
   key_of: fn(Item) -> K,
   reference_of: fn(Item) -> Reference,
   revision_of: fn(Item) -> Int,
+  references: References,
 ) -> Bool {
   every other in items {
-    if key_of(other) == key_of(item) and reference_of(other) == reference_of(item) {
+    if is_same_figure(item, other, key_of, reference_of, references) {
       revision_of(other) <= revision_of(item)
     }
   }
 }
 
-// Whether an item shares its figure's highest revision with a version that differs from it.
+// Whether an item shares its figure's highest revision with a version that lies elsewhere, or
+// differs from it.
 pub spec fn is_tied<Item, K: Equal, Reference: Equal>(
   item: Item,
   items: [Item],
   key_of: fn(Item) -> K,
   reference_of: fn(Item) -> Reference,
   revision_of: fn(Item) -> Int,
+  references: References,
   differs: fn(Item) -> Bool,
 ) -> Bool {
-  is_newest(item, items, key_of, reference_of, revision_of) and any other in items {
-    differs(other)
-      and key_of(other) == key_of(item)
-      and reference_of(other) == reference_of(item)
+  is_newest(item, items, key_of, reference_of, revision_of, references) and any other in items {
+    is_same_figure(item, other, key_of, reference_of, references)
       and revision_of(other) == revision_of(item)
+      and (key_of(other) != key_of(item) or differs(other))
   }
 }
 
@@ -41,18 +53,17 @@ pub spec fn are_newest_of<Item, K: Equal, Reference: Equal>(
   key_of: fn(Item) -> K,
   reference_of: fn(Item) -> Reference,
   revision_of: fn(Item) -> Int,
+  references: References,
 ) -> Bool {
   (every one in kept {
-    is_among(one, items) and is_newest(one, items, key_of, reference_of, revision_of)
+    is_among(one, items) and is_newest(one, items, key_of, reference_of, revision_of, references)
   })
     and (every item in items {
-      any one in kept {
-        key_of(one) == key_of(item) and reference_of(one) == reference_of(item)
-      }
+      any one in kept { is_same_figure(one, item, key_of, reference_of, references) }
     })
     and every j in 0..kept.size {
       every i in 0..j {
-        key_of(kept[i]) != key_of(kept[j]) or reference_of(kept[i]) != reference_of(kept[j])
+        not is_same_figure(kept[i], kept[j], key_of, reference_of, references)
       }
     }
 }
@@ -64,11 +75,11 @@ spec fn is_rival<Item, K: Equal, Reference: Equal>(
   key_of: fn(Item) -> K,
   reference_of: fn(Item) -> Reference,
   revision_of: fn(Item) -> Int,
+  references: References,
 ) -> Bool {
   is_among(rival.other, items)
-    and is_newest(rival.other, items, key_of, reference_of, revision_of)
-    and key_of(rival.other) == key_of(rival.kept)
-    and reference_of(rival.other) == reference_of(rival.kept)
+    and is_newest(rival.other, items, key_of, reference_of, revision_of, references)
+    and is_same_figure(rival.kept, rival.other, key_of, reference_of, references)
 }
 
 // Unlike `has`, this doesn't use the items' own equality.

@@ -8,11 +8,20 @@ spec fn are_made_of(
   kept: [Row],
   rows: [Row],
   cutoff: Cutoff<Int>?,
+  references: References,
 ) -> Bool {
-  newest.are_newest_of(kept, rows, key_of, reference_of, revision_of)
+  newest.are_newest_of(kept, rows, key_of, reference_of, revision_of, references)
     and (every row in rows {
       if is_within(row, cutoff) {
-        not newest.is_tied(row, rows, key_of, reference_of, revision_of, other => other != row)
+        not newest.is_tied(
+          row,
+          rows,
+          key_of,
+          reference_of,
+          revision_of,
+          references,
+          other => other != row,
+        )
       }
     })
     and (every row in kept {
@@ -46,9 +55,10 @@ proof fn no_figure_is_lost(
   kept: [Row],
   rows: [Row],
   cutoff: Cutoff<Int>?,
+  references: References,
 ) {
-  require are_made_of(pairs, kept, rows, cutoff)
-  claim loses_no_figure(pairs, rows, cutoff)
+  require are_made_of(pairs, kept, rows, cutoff, references)
+  claim loses_no_figure(pairs, rows, cutoff, references)
 }
 
 proof fn pair_has_only_newest(
@@ -56,14 +66,20 @@ proof fn pair_has_only_newest(
   kept: [Row],
   rows: [Row],
   cutoff: Cutoff<Int>?,
+  references: References,
 ) {
-  require are_each_newest(kept, rows), is_made_of(pair, kept, cutoff)
-  claim has_only_newest(pair, rows)
+  require are_each_newest(kept, rows, references), is_made_of(pair, kept, cutoff)
+  claim has_only_newest(pair, rows, references)
 
-  some_are_newest(kept, rows, row => key_of(row) == (pair.series, pair.period))
+  some_are_newest(kept, rows, references, row => key_of(row) == (pair.series, pair.period))
 }
 
-proof fn some_are_newest(kept: [Row], rows: [Row], is_wanted: fn(Row) -> Bool) {
-  require are_each_newest(kept, rows)
-  claim are_each_newest(kept.filter(is_wanted), rows)
+proof fn some_are_newest(
+  kept: [Row],
+  rows: [Row],
+  references: References,
+  is_wanted: fn(Row) -> Bool,
+) {
+  require are_each_newest(kept, rows, references)
+  claim are_each_newest(kept.filter(is_wanted), rows, references)
 }
