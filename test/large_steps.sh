@@ -1,6 +1,15 @@
-// Pairs 1,000 days for each of 1,000 stores. The step may be slow, so it has to be asked once for
-// each day, and not once for each pair.
+#!/bin/sh
+# Pairs 1,000 days for each of 1,000 stores. The step may be slow, so it has to be asked once for
+# each day, and not once for each pair.
+#
+# The package's proofs take a step to be a function of its period, which one that counts isn't. So
+# this program is only written out to be run, and isn't among those that `stet prove` covers.
+set -eu
+mkdir -p tmp
+program=tmp/large_steps
+trap 'rm -f "$program" "$program.stet"' EXIT
 
+cat > "$program.stet" <<'END'
 import lookback { Cutoff, Pair, Policy }
 import random
 import lookback/newest
@@ -57,3 +66,7 @@ fn main() -> u8 {
 
   status
 }
+END
+
+stet build "$program.stet" -o "$program"
+"$program"
