@@ -218,6 +218,11 @@ pub fn compare_span_to_date<Item: Copy, Series: Key + Ordered + Shown + Copy + O
   cutoff.check(length)
 
   plan = lookback.plan_span(span.filter(period => period <= cutoff.period), step_back, policy)
+  prove lookback.is_plan_of(plan, reached, step_back, policy)
+  prove every item in items {
+    plan.includes(key_of(item).1) == is_taken_in(key_of(item).1, reached, step_back, policy)
+  }
+
   (kept, rivals) = keep_newest(items, key_of, reference_of, revision_of, references)
   refuse_ties(
     rivals,

@@ -20,6 +20,9 @@ pub fn compare_newest(
     every pair in result { has_only_newest(pair, rows, references) }
   }
 
+  // Nor is a figure that was moved in two pairs, or in two periods of one counterpart.
+  claim if succeeds { has_each_in_one_place(result, references) }
+
   // Nor is a figure lost, if its newest version is within the cutoff.
   claim if succeeds { loses_no_figure(result, rows, cutoff, references) }
 
@@ -47,10 +50,12 @@ pub fn compare_newest(
     )
   }
 
+  prove are_in_order(pairs)
   prove any kept: List<Row> { are_made_of(pairs, kept, rows, cutoff, references) }
   prove every kept: List<Row> {
     if are_made_of(pairs, kept, rows, cutoff, references) {
       (every pair in pairs { has_only_newest(pair, rows, references) })
+        and has_each_in_one_place(pairs, references)
         and loses_no_figure(pairs, rows, cutoff, references)
     }
   } by {
@@ -58,6 +63,7 @@ pub fn compare_newest(
       pair_has_only_newest(pair, kept, rows, cutoff, references)
     }
 
+    each_is_in_one_place(pairs, kept, rows, cutoff, references)
     no_figure_is_lost(pairs, kept, rows, cutoff, references)
   }
 
@@ -130,6 +136,25 @@ pub spec fn are_each_newest(some_rows: [Row], rows: [Row], references: Reference
     and every j in 0..some_rows.size {
       every i in 0..j { not is_same_figure(some_rows[i], some_rows[j], references) }
     }
+}
+
+pub spec fn has_each_in_one_place(pairs: [Pair<Row, Int, Int>], references: References) -> Bool {
+  (every j in 0..pairs.size {
+    every i in 0..j { share_no_figure(pairs[i].items, pairs[j].items, references) }
+  })
+    and every pair in pairs {
+      if pair.counterpart is :found(parts) {
+        every j in 0..parts.size {
+          every i in 0..j { share_no_figure(parts[i].items, parts[j].items, references) }
+        }
+      }
+    }
+}
+
+pub spec fn share_no_figure(some_rows: [Row], others: [Row], references: References) -> Bool {
+  every row in some_rows {
+    every other in others { not is_same_figure(row, other, references) }
+  }
 }
 
 pub spec fn is_within(row: Row, cutoff: Cutoff<Int>?) -> Bool {

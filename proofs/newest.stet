@@ -50,6 +50,16 @@ spec fn is_made_of(pair: Pair<Row, Int, Int>, kept: [Row], cutoff: Cutoff<Int>?)
     }
 }
 
+spec fn are_in_order(pairs: [Pair<Row, Int, Int>]) -> Bool {
+  lookback.is_in_key_order(pairs) and every pair in pairs {
+    if pair.counterpart is :found(parts) {
+      every j in 0..parts.size {
+        every i in 0..j { parts[i].period < parts[j].period }
+      }
+    }
+  }
+}
+
 proof fn no_figure_is_lost(
   pairs: [Pair<Row, Int, Int>],
   kept: [Row],
@@ -59,6 +69,17 @@ proof fn no_figure_is_lost(
 ) {
   require are_made_of(pairs, kept, rows, cutoff, references)
   claim loses_no_figure(pairs, rows, cutoff, references)
+}
+
+proof fn each_is_in_one_place(
+  pairs: [Pair<Row, Int, Int>],
+  kept: [Row],
+  rows: [Row],
+  cutoff: Cutoff<Int>?,
+  references: References,
+) {
+  require are_made_of(pairs, kept, rows, cutoff, references), are_in_order(pairs)
+  claim has_each_in_one_place(pairs, references)
 }
 
 proof fn pair_has_only_newest(
