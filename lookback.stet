@@ -177,7 +177,6 @@ pub fn compare<Item: Copy, Series: Key + Ordered + Shown + Copy + Owned, Period:
     any item in items { key_of(item) == entry.key }
   } by {
     spec group = items_at(items, key_of, entry.key.0, entry.key.1)
-    prove group.size > 0
     prove items.has(group[0]) and key_of(group[0]) == entry.key
   }
 

@@ -43,7 +43,7 @@ pub proof fn weeks_are_ordered_by_time(a: Week, b: Week) {
   weeks_fill_the_year(a.year)
   weeks_fill_the_year(b.year)
   years_are_in_order(a.year + 1, b.year)
-  years_are_in_order(b.year + 1, a.year)
+  years_are_in_order(b.year + 1, a.year)  // Either week may be in the earlier year.
 }
 
 pub proof fn fifty_two_weeks_are_364_days(week: Week) {
