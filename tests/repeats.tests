@@ -82,3 +82,19 @@ test "a figure that's only sent again counts once in a span, and is still a tie 
   expect report.totals.all == Sums { current: 100, earlier: none }
   expect pairs_of(rows, row => row) fails Tie { series: "Quay", period: "2027-01", reference: "8" }
 }
+
+test "versions outside the span aren't asked for their amounts" {
+  report = newest.compare_span(
+    [(1, some(100)), (2, none), (2, none)],
+    row => (0, row.0),
+    period => [period - 1],
+    policy,
+    [1],
+    row => row.1 else panic("a later period has no amount yet"),
+    (_, _) => false,
+    _ => 0,
+    _ => 1,
+  )
+
+  expect report.totals.all.current == 100
+}
