@@ -172,12 +172,12 @@ The step is checked, and the policy applied, for each period of the span, with i
 - `:sum_too_large` means that a sum in the report wouldn't fit in an Int. Sums are exact, so one that's only too large along the way isn't refused.
 
 ## Corrections
-If your feed keeps a figure's old versions, call `compare`, `compare_to_date`, `compare_span` or `compare_span_to_date` from `newest` instead. Each takes two more arguments at the end, which have to be pure:
+If your feed keeps a figure's old versions, call `compare`, `compare_to_date`, `compare_span` or `compare_span_to_date` from `newest` instead. Each takes two more functions, which have to be pure:
 
 - `reference_of` says which figure an item is, such as a day or a receipt's number. It can be of any type that a series can.
 - `revision_of` gives its revision, which can be any Int.
 
-Only the version of a figure with the highest revision is kept. The answer is just what it would be if the others had never been in the input. So they aren't checked, and the cutoff and `several_items` apply to what's kept.
+Items with the same series, period and reference are versions of one figure, unless you say that [references hold across the input](#a-correction-that-moves-a-figure). Only the version with the highest revision is kept. The answer is just what it would be if the others had never been in the input. So they aren't checked, and the cutoff and `several_items` apply to what's kept.
 
 ```stet
 import reports/lookback { Policy }
@@ -213,7 +213,7 @@ fn main() {
 ```
 
 ### A correction that moves a figure
-One more argument, `references`, says which items are versions of one figure:
+A last argument, `references`, says which items are versions of one figure:
 
 | `references` | Versions of one figure have | Suits |
 |-|-|-|
@@ -271,10 +271,10 @@ In both `compare_span` and `compare_span_to_date`:
 - A call is refused only for the same reasons as with pairs, a period chosen twice or a sum that's too large, and always for those. Only the span's steps are checked, and only the items in its periods and their chosen ones.
 - Shuffling the items or the span changes nothing in the report, nor whether the call is refused.
 
-In all four comparisons of `newest`:
+In all four comparisons of `newest`, whether or not references hold across the input:
 
 - Each figure is kept just once, in a version with its highest revision.
-- An answer is exactly the one that the plain comparison gives for what's kept. So a dropped version is in no pair, line or total.
+- An answer is exactly the one that the plain comparison gives for what's kept. So a dropped version is in no pair, line or total, and a figure counts at most once on a side, where its newest version lies.
 - A call is refused exactly when there's a tie in a period that's checked, or the plain comparison would refuse what's kept.
 
 In `calendars`, for the years 0 to 9999:
@@ -291,17 +291,19 @@ The comparisons take your own types, but their answers are proved for one case: 
 
 The rules for pairs are also proved for demo/main.stet's two calls, apart from shuffling and `Counterpart.items`. For demo/year_to_date.stet, the lines, the sums and when it's refused are proved.
 
-Your own functions are taken at their word. A call checks that the steps it uses go back and that the times it uses are within their periods, but nothing can tell that a step names the wrong earlier period. The proofs also assume that `step_back` always gives the same answer for a period, which the compiler doesn't check. One of your functions can still panic, and a call can run out of memory.
+Your own functions are taken at their word. A call checks that the steps it uses go back and that the times it uses are within their periods, but nothing can tell that a step names the wrong earlier period. The proofs also take `step_back` to depend on its period alone, so a step that keeps a count or uses a port is only tested. One of your functions can still panic, and a call can run out of memory.
 
 ### What's only tested
 - That an item goes into the total for its own line's kind, such as `like_for_like`.
 - Which refusal is given when several are due, and that shuffling doesn't change it.
 - Which refusal a span is given even when only one is due, and the series and period that it names.
-- In `newest`: which refusal or tie is given and what it names, that kept items stay in their input order, and that shuffling the versions changes no answer.
+- In `newest`: which refusal or tie is given and what it names, that kept items stay in their input order, and that shuffling the versions changes no span's answer and no pairing.
+- Items that have an equality of their own, or hold a NaN. A span can't ask whether they're equal, since its items needn't allow `==`.
+- That a call asks the step at most once about a period, and only about the periods that it needs.
 - The wording of the eight refusals and of a tie, and how a week prints.
 
 The tests also compare every answer and refusal with a slow model, on made-up calendars that have wrong steps, stray times and periods of length 0. And they run 1.4 million items through the package. That takes about 5 seconds and 1 GB, since a result holds copies of its items. Each pair has its own copy of its counterpart, so comparing 20,000 periods with one base period of 20,000 Ints takes 3 GB.
 
 A span of a million items takes 2 to 5 seconds and 0.7 GB. That's tested with many series, with many periods, with many of both, and with 500,000 periods taken together. Each ambiguous line has its own copy of the list of periods.
 
-With the newest alone, the time to find the newest is added to that of the plain comparison. A span of a million periods then takes about 5 seconds and 0.9 GB. The tests use a span of one period, and take up to 2 seconds and 0.5 GB: with a million versions of one figure, tied or not, with no corrections, and with every figure corrected.
+With the newest alone, the time to find the newest is added to that of the plain comparison. A span of a million periods then takes about 5 seconds and 0.9 GB. The tests use a span of one period, and take about 2 seconds and 0.5 GB at most: with a million versions of one figure, tied or not, with no corrections, and with every figure corrected, moved or sent twice.

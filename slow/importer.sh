@@ -63,6 +63,7 @@ fn main() {
     (_, _) => false,
     sale => sale.receipt,
     sale => sale.revision,
+    references: :across_input,
   )
 
   for line in corrected.lines { Console.print("{line.period}") }
