@@ -83,11 +83,13 @@ If a period that the policy chose has no items, the counterpart is missing, even
 ## An unfinished period
 `compare_to_date` compares things as they stood at a cutoff. It takes three more arguments, which count time from a period's start in any whole unit:
 
-- `Cutoff { period, elapsed, portion }` says how far the data goes. With `:same_time`, 14 days of February match 14 of January. With `:same_share`, they match half of January, rounded down to 15.
+- `Cutoff { period, elapsed, portion }` says how far the data goes. The portion has no default. With `:same_time`, 14 days of February match 14 of January. With `:same_share`, they match half of January, rounded down to 15.
 - `elapsed_at` gives how much of its period has passed when an item is complete: 10 for the sales of March 10, and 31 for March's total. An item that straddles a cutoff is left out, and never split.
 - `length_of` gives a period's length, as `calendars.days_in_month` does.
 
 Items beyond the cutoff get no pair. If the whole period has elapsed, it's compared with the whole of the earlier one, even a longer one. A pair or a part that was cut says where in its `cutoff` field. Several earlier periods are each cut by themselves, so with `:together`, three days of week 52 can be compared with three of week 52 and three of week 53.
+
+**With years as periods, a year to date is a day out after a February 29,** since `:same_time` counts units and not dates. To match by date, have the cutoff, `elapsed_at` and `length_of` all count every year as if it had that day.
 
 ## Totals for a span
 `compare_span` takes what `compare` does, and `compare_span_to_date` takes what `compare_to_date` does. Each then takes three more arguments, of which the two functions have to be pure:
