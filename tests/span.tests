@@ -1,22 +1,12 @@
-import lookback { Policy, Report, SeveralPeriods, Sums, Totals }
-import time { Date, YearMonth }
+import lookback { Policy, Report, SeveralPeriods, Totals }
 import lookback/calendars { Week }
+import ./helpers { choosing, date, month, one_item_each, reporting, sums, week }
 
 data Sale<Period> { store: Text, period: Period, amount: Int }
 
 fn sale<Period>(store: Str, take period: Period, amount: Int) -> Sale<Period> {
   Sale { store, period, amount }
 }
-
-fn month(year: Int, number: Int) -> YearMonth { YearMonth { year, month: number } }
-
-fn week(year: Int, number: Int) -> Week { Week.of(year, number) else panic("no such week") }
-
-fn sums(current: Int?, earlier: Int?) -> Sums { Sums { current, earlier } }
-
-const reporting = Policy { no_period: :report, several_periods: :report, several_items: :together }
-
-fn choosing(several_periods: SeveralPeriods) -> Policy { Policy { ..reporting, several_periods } }
 
 fn report_on<Period: Key + Ordered + Shown + Copy + Owned>(
   sales: [Sale<Period>],
@@ -103,8 +93,6 @@ test "calling any of a line's periods incomplete keeps it from being like for li
   expect report.lines[2].kind == if lacking.number == 51 { :like_for_like } else { :incomplete }
 }
 
-fn date(year: Int, number: Int, day: Int) -> Date { Date { year, month: number, day } }
-
 test "the policy applies to each period of the span, with items or without, and to no other" {
   policy = Policy { ..reporting, no_period: :refuse }
   span = [date(2025, 2, 28), date(2025, 3, 1)].list()
@@ -163,7 +151,6 @@ test "a sum is exact in any order, and is refused if it's too large" {
 }
 
 test "several items are refused only in the span and its chosen periods" {
-  policy = Policy { ..reporting, several_items: :refuse }
   span = [month(2027, 1)]
   sales = [
     sale("Quay", month(2027, 1), 120),
@@ -172,15 +159,14 @@ test "several items are refused only in the span and its chosen periods" {
     sale("Quay", month(2026, 7), 2),
   ].list()
 
-  report = report_on(sales, span, calendars.same_month_last_year, policy)
+  report = report_on(sales, span, calendars.same_month_last_year, one_item_each)
   expect report.lines.map(line => line.kind) == [:like_for_like]
   expect report.totals.like_for_like == sums(120, 100)
 
   with_mill = sales + [sale("Mill", month(2026, 1), 1), sale("Mill", month(2026, 1), 2)]
-  expect report_on(with_mill, span, calendars.same_month_last_year, policy) fails :several_items(
-    "Mill",
-    "2026-01",
-  )
+  expect report_on(
+    with_mill, span, calendars.same_month_last_year, one_item_each,
+  ) fails :several_items("Mill", "2026-01")
 }
 
 test "each series and each period that has a line has its totals, in order" {

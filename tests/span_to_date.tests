@@ -1,16 +1,11 @@
 import lookback { Cutoff, Line, Policy, Portion, Report, Sums, Totals }
 import time { Date, YearMonth }
 import lookback/calendars
+import ./helpers { date, march_10, month, one_item_each, reporting, sums }
 
 data Sale { store: Text, day: Date, amount: Int }
 
 fn sale(store: Str, day: Date, amount: Int) -> Sale { Sale { store, day, amount } }
-
-fn date(year: Int, number: Int, day: Int) -> Date { Date { year, month: number, day } }
-
-fn month(year: Int, number: Int) -> YearMonth { YearMonth { year, month: number } }
-
-fn sums(current: Int?, earlier: Int?) -> Sums { Sums { current, earlier } }
 
 const nothing = sums(none, none)
 
@@ -24,8 +19,6 @@ fn all_march(store: Str, year: Int) -> List<Sale> {
 }
 
 const march = month(2027, 3)
-const march_10 = Cutoff { period: march, elapsed: 10, portion: :same_time }
-const reporting = Policy { no_period: :report, several_periods: :report, several_items: :together }
 
 fn year_on_year(
   sales: [Sale],
@@ -135,12 +128,11 @@ test "amounts that cancel are zero, and an item beyond the matching cutoff count
 }
 
 test "as in compare_to_date, a second item is overlooked only beyond the cutoff itself" {
-  policy = Policy { ..reporting, several_items: :refuse }
   this_year = daily("Quay", date(2027, 3, 10), date(2027, 3, 11))
-  expect year_on_year(this_year, [march], [], policy).totals.all == sums(110, none)
+  expect year_on_year(this_year, [march], [], one_item_each).totals.all == sums(110, none)
 
   last_year = daily("Quay", date(2026, 3, 10), date(2026, 3, 11))
-  expect year_on_year(last_year, [march], [], policy) fails :several_items("Quay", "2026-03")
+  expect year_on_year(last_year, [march], [], one_item_each) fails :several_items("Quay", "2026-03")
 }
 
 fn february_against_january(elapsed: Int, portion: Portion) -> Sums {

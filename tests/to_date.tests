@@ -1,4 +1,5 @@
-import lookback { Counterpart, Cutoff, Pair, Part, Policy, Portion }
+import lookback { Counterpart, Cutoff, Pair, Part, Portion }
+import ./helpers { choosing }
 
 // Months are numbered from 1, which is January of a year that isn't a leap year.
 data Sale { month: Int, day: Int }
@@ -9,14 +10,12 @@ fn days(month: Int, last: Int) -> List<Sale> { List.filled_by(last, i => sale(mo
 
 fn month_length(month: Int) -> Size { [31, 28, 31, 30][month - 1] }
 
-const policy = Policy { no_period: :report, several_periods: :together, several_items: :together }
-
 fn month_on_month(sales: [Sale], cutoff: Cutoff<Int>) -> List<Pair<Sale, Int, Int>> {
   lookback.compare_to_date(
     sales,
     sale => (0, sale.month),
     month => [month - 1],
-    policy,
+    choosing(:together),
     cutoff,
     sale => sale.day,
     month_length,
@@ -75,7 +74,7 @@ fn against_two_months(sales: [Sale]) -> Counterpart<Sale, Int> {
     sales,
     sale => (0, sale.month),
     month => if month == 4 { [1, 2] } else { [] },
-    policy,
+    choosing(:together),
     at(4, 15, :same_share),
     sale => sale.day,
     month_length,
@@ -103,7 +102,7 @@ test "a share of a year in nanoseconds is exact" {
     [(2024, 183 * day), (2023, 365 * day / 2), (2023, 365 * day / 2 + 1)],
     item => (0, item.0),
     year => [year - 1],
-    policy,
+    choosing(:together),
     at(2024, 183 * day, :same_share),
     item => item.1,
     year => if year == 2024 { 366 * day } else { 365 * day },
