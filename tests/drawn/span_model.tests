@@ -1,55 +1,25 @@
-// Compares a span's report with a slow model that was written from the ticket's words. It uses the
-// calendars and calls of model.tests, and its counterparts too, since those have to be the same.
+// A slow model of a span, written from README.md and NOTES.md. It calls none of the package's code,
+// and takes its counterparts from the model of pairs, since those have to be the same.
 
-import ./model { Calendar, Call, Row, WrongStep }
 import lookback {
-  CounterpartSum, Cutoff, Kind, Line, NoPeriod, Policy, Portion, Refusal, Report, SeveralItems,
-  SeveralPeriods, Sums, Totals,
+  CounterpartSum, Cutoff, Kind, Line, Policy, Portion, Refusal, Report, Sums, Totals,
 }
 import random
-
-// A row's amount is at its id.
-pub data SpanCall { call: Call, span: List<Int>, amounts: List<Int>, incomplete: List<(Int, Int)> }
-
-fn actual(asked: SpanCall) -> Report<Int, Int> {
-  actual_by(asked, period => asked.call.calendar.step_back(period))
-}
-
-pub fn actual_by(asked: SpanCall, step_back: fn(Int) -> List<Int>) -> Report<Int, Int> {
-  Call { rows, calendar, policy, cutoff } = asked.call
-  now = cutoff else return lookback.compare_span(
-    rows,
-    model.key_of,
-    step_back,
-    policy,
-    asked.span,
-    row => asked.amounts[row.id],
-    (series, period) => asked.incomplete.has((series, period)),
-  )
-
-  lookback.compare_span_to_date(
-    rows,
-    model.key_of,
-    step_back,
-    policy,
-    now,
-    row => row.elapsed,
-    period => calendar.lengths[period],
-    asked.span,
-    row => asked.amounts[row.id],
-    (series, period) => asked.incomplete.has((series, period)),
-  )
-}
+import ./actual { actual }
+import ./calls { Answer, Calendar, Call, Row, Span, answer }
+import ./draws { awkward_calendar, draw_calls, draw_policy, shuffled, with_span }
+import ./pairs_model
 
 // A line, with the amounts that count on each of its sides.
 data Tally { line: Line<Int, Int>, current: List<Int>, earlier: List<Int> }
 
-pub fn expected(asked: SpanCall) -> Report<Int, Int> {
-  last = asked.call.cutoff?.period else 4
-  span = List.filled_by(last + 1, i => i).filter(period => asked.span.has(period))
-  check(asked.call, span)
+pub fn report(call: Call, span: Span) -> Report<Int, Int> {
+  last = call.cutoff?.period else 4
+  reached = List.filled_by(last + 1, i => i).filter(period => span.periods.has(period))
+  check(call, reached)
 
-  tallies = [0, 1].flat_map(series => span.filter_map(period => tally(asked, series, period)))
+  tallies =
+    [0, 1].flat_map(series => reached.filter_map(period => tally(call, span, series, period)))
   Report {
     lines: tallies.map(one => one.line),
     totals: totals(tallies),
@@ -60,7 +30,7 @@ pub fn expected(asked: SpanCall) -> Report<Int, Int> {
 
 // Fails with the first refusal that's due, in the order that NOTES.md gives.
 pub fn check(call: Call, span: [Int]) {
-  if call.cutoff is some(now) { model.model_check_times([], call.calendar, now) }
+  if call.cutoff is some(now) { pairs_model.check_times([], call.calendar, now) }
 
   earlier = span.flat_map(period => chosen(call, period))
   for period in -1..5 {
@@ -68,10 +38,10 @@ pub fn check(call: Call, span: [Int]) {
   }
 
   rows = call.rows.filter(row => span.has(row.period) or earlier.has(row.period))
-  if call.cutoff is some(now) { model.model_check_times(rows, call.calendar, now) }
+  if call.cutoff is some(now) { pairs_model.check_times(rows, call.calendar, now) }
   for series in 0..2 {
     for period in 0..5 {
-      count = rows.count(row => model.key_of(row) == (series, period) and is_reached(call, row))
+      count = rows.count(row => row.key() == (series, period) and is_reached(call, row))
       if count > 1 and call.policy.several_items == :refuse {
         fail Refusal.several_items("{series}", "{period}")
       }
@@ -82,7 +52,7 @@ pub fn check(call: Call, span: [Int]) {
 // The periods that a pair would be given, if none of them lacked items.
 pub fn chosen(call: Call, period: Int) -> List<Int> {
   one_in_each = List.filled_by(6, id => Row { series: 0, period: id - 1, elapsed: 0, id })
-  counterpart = model.model_counterpart(one_in_each, period, call.calendar, call.policy, none)
+  counterpart = pairs_model.counterpart_of(one_in_each, period, call.calendar, call.policy, none)
   if counterpart is :found(parts) { parts.map(part => part.period) } else { [] }
 }
 
@@ -91,8 +61,7 @@ pub fn is_reached(call: Call, row: Row) -> Bool {
   row.period != now.period or row.elapsed <= now.elapsed
 }
 
-fn tally(asked: SpanCall, series: Int, period: Int) -> Tally? {
-  call = asked.call
+fn tally(call: Call, span: Span, series: Int, period: Int) -> Tally? {
   var unfinished: Cutoff<Int>? = none
   if call.cutoff is some(now)
       and now.period == period
@@ -104,25 +73,25 @@ fn tally(asked: SpanCall, series: Int, period: Int) -> Tally? {
   periods = chosen(call, period)
   var current = List<Int>(), earlier = List<Int>()
   for row in rows {
-    if row.period == period and is_reached(call, row) { current.push(asked.amounts[row.id]) }
-    is_late =
-      unfinished is some(now) and row.elapsed > model.model_cutoff(call.calendar, now, row.period)
-    if periods.has(row.period) and not is_late { earlier.push(asked.amounts[row.id]) }
+    if row.period == period and is_reached(call, row) { current.push(row.amount) }
+    is_late = unfinished is some(now)
+      and row.elapsed > pairs_model.matching_cutoff(call.calendar, now, row.period)
+    if periods.has(row.period) and not is_late { earlier.push(row.amount) }
   }
 
   if current.is_empty() and earlier.is_empty() { return none }
 
-  paired = model.model_counterpart(rows, period, call.calendar, call.policy, unfinished)
+  paired = pairs_model.counterpart_of(rows, period, call.calendar, call.policy, unfinished)
   counterpart: CounterpartSum<Int> = match paired {
     :found(parts) => {
-      amounts = parts.flat_map(part => part.items).map(row => asked.amounts[row.id])
+      amounts = parts.flat_map(part => part.items).map(row => row.amount)
       :found(parts.map(part => part.period), total(amounts) else panic("a part has items"))
     }
     :missing(gap) => :missing(gap)
     :ambiguous(several) => :ambiguous(several)
   }
 
-  is_complete = (periods + [period]).all(other => not asked.incomplete.has((series, other)))
+  is_complete = (periods + [period]).all(other => not span.incomplete.has((series, other)))
   kind = kind_of(current.size > 0, earlier.size > 0, paired is :found(_), is_complete)
   Tally {
     line: Line { series, period, kind, current: total(current), counterpart },
@@ -167,58 +136,40 @@ fn total(amounts: [Int]) -> Int? {
   Int(sum)
 }
 
-// One call in four has amounts so large that some of their sums don't fit.
-pub fn draw_span(call: Call, edit rng: random.Rng) -> SpanCall {
-  is_huge = rng.below(4) == 0
-  huge = [Int.max_value(), Int.min_value(), -Int.max_value()]
-  amounts = List.filled_by(call.rows.size, _ => {
-    if is_huge and rng.below(4) == 0 { huge[rng.below(3)] } else { rng.below(21) - 10 }
-  })
-
-  span = List.filled_by(rng.below(5), _ => rng.below(5))
-  incomplete = List.filled_by(rng.below(4), _ => (rng.below(2), rng.below(5)))
-  SpanCall { call, span, amounts, incomplete }
-}
-
-type Answer = given(Report<Int, Int>) | refused(Refusal)
-
-fn answer(report: fn() -> Report<Int, Int> fails Refusal) -> Answer {
-  given = report() catch refusal { return :refused(refusal) }
-  :given(given)
+fn expected(call: Call) -> Answer {
+  span = call.span else panic("every call here has a span")
+  answer(() => :report(report(call, span)))
 }
 
 test "a span agrees with the model" (
   calendar: Calendar,
-  drawn: Policy,
+  policy: Policy,
   portion: Portion,
   seed: u64,
 ) {
   var rng = random.new(seed)
-  for call in model.draw_calls(calendar, drawn, portion, edit rng) {
-    asked = draw_span(call, edit rng)
-    expect answer(() => actual(asked)) == answer(() => expected(asked))
+  for plain in draw_calls(calendar, policy, portion, edit rng) {
+    call = with_span(plain, edit rng)
+    expect actual(call) == expected(call)
   }
 }
 
 test "shuffling the items or the span changes no line, total or refusal" (
   calendar: Calendar,
-  drawn: Policy,
+  policy: Policy,
   portion: Portion,
   seed: u64,
 ) {
   var rng = random.new(seed)
-  for call in model.draw_calls(calendar, drawn, portion, edit rng) {
-    asked = draw_span(call, edit rng)
-    var shuffled = copy asked
-    rng.shuffle(edit shuffled.call.rows)
-    rng.shuffle(edit shuffled.span)
-    expect answer(() => actual(shuffled)) == answer(() => actual(asked))
+  for plain in draw_calls(calendar, policy, portion, edit rng) {
+    call = with_span(plain, edit rng)
+    expect actual(shuffled(call, edit rng)) == actual(call)
   }
 }
 
 fn kinds_of_answer(given: Answer) -> List<Text> {
   match given {
-    :given(report) => report.lines.map(kind_of_line)
+    :report(made) => made.lines.map(kind_of_line)
     :refused(:no_period(_)) => ["no period"]
     :refused(:several_periods(_)) => ["several periods"]
     :refused(:several_items(_, _)) => ["several items"]
@@ -227,6 +178,7 @@ fn kinds_of_answer(given: Answer) -> List<Text> {
     :refused(:item_outside(_, _)) => ["item outside"]
     :refused(:chosen_twice(_)) => ["chosen twice"]
     :refused(:sum_too_large) => ["sum too large"]
+    :pairs(_) | :tied(_) => panic("a plain span has no such answer")
   }
 }
 
@@ -244,24 +196,13 @@ fn kind_of_line(line: Line<Int, Int>) -> Text {
 
 // A change to the draws could leave the tests here passing, with a kind of answer never tried.
 test "the draws reach all eight refusals, and all nine pairings of a kind with a counterpart" {
-  calendar = Calendar {
-    steps: [:one(0), :nothing, :two(1, 0), :one(0), :three(0, 2, 0)],
-    lengths: [9, 0, 7, 4, 5],
-    wrong_step: WrongStep { period: 3, is_ahead: false, is_first: false },
-  }
-
   var rng = random.new(1), seen = Set<Text>()
   for _ in 0..500 {
-    policy = Policy {
-      no_period: NoPeriod.all[rng.below(2)],
-      several_periods: SeveralPeriods.all[rng.below(5)],
-      several_items: SeveralItems.all[rng.below(2)],
-    }
-
-    for call in model.draw_calls(calendar, policy, Portion.all[rng.below(2)], edit rng) {
-      asked = draw_span(call, edit rng)
-      given = answer(() => actual(asked))
-      expect given == answer(() => expected(asked))
+    policy = draw_policy(edit rng)
+    for plain in draw_calls(awkward_calendar, policy, Portion.all[rng.below(2)], edit rng) {
+      call = with_span(plain, edit rng)
+      given = actual(call)
+      expect given == expected(call)
       seen.extend(kinds_of_answer(given))
     }
   }
