@@ -2,7 +2,7 @@
 // often share a series or a period.
 //
 // draws.tests makes such calls, actual.tests puts them to the package, and the files named _model
-// work out what it should answer.
+// work out what it should answer. Those hold no tests. The other files here compare the two.
 
 import lookback { Cutoff, Pair, Policy, Refusal, Report }
 import lookback/newest { References, Tie }
