@@ -205,3 +205,31 @@ test "a sum that isn't reported may be of any size" {
   report = report_on(sales, [11, 14], n => [n - 10, n - 9, n - 8], choosing(:together))
   expect report.totals.incomplete == sums(none, 0)
 }
+
+test "last year's week 53 is in no total, unless the step takes it with week 52" {
+  days = date(2025, 12, 29).through(date(2028, 1, 2))
+  sales = days.map(day => sale("Quay", Week.containing(day), 100))
+  span = List.filled_by(52, i => week(2027, i + 1))
+
+  without = report_on(sales, span, calendars.same_week_last_year, choosing(:together)).totals
+  expect without.like_for_like == sums(36_400, 36_400) and without.all == without.like_for_like
+
+  with_extra = report_on(sales, span, calendars.same_week_with_extra, choosing(:together)).totals
+  expect with_extra.like_for_like == sums(36_400, 37_100)
+    and with_extra.all == with_extra.like_for_like
+}
+
+test "two periods may share a candidate, unless the policy chooses it for both" {
+  sales = [(1, 10), (2, 20), (3, 40), (5, 100), (6, 200)].map(
+    ((period, amount)) => sale("Quay", period, amount)
+  )
+  expect overlapping_totals(sales, :earliest).like_for_like == sums(300, 30)
+  expect overlapping_totals(sales, :latest).like_for_like == sums(300, 60)
+  expect overlapping_totals(sales, :report).current_only == sums(300, none)
+  expect overlapping_totals(sales, :together) fails :chosen_twice("2")
+}
+
+// Period 5 steps back to 1 and 2, and period 6 to 2 and 3.
+fn overlapping_totals(sales: [Sale<Int>], several_periods: SeveralPeriods) -> Totals {
+  report_on(sales, [5, 6], period => [period - 4, period - 3], choosing(several_periods)).totals
+}

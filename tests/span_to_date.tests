@@ -25,13 +25,14 @@ fn year_on_year(
   span: [YearMonth],
   incomplete: [(Text, YearMonth)] = [],
   policy: Policy = reporting,
+  cutoff: Cutoff<YearMonth> = march_10,
 ) -> Report<Text, YearMonth> {
   lookback.compare_span_to_date(
     sales,
     sale => (sale.store, sale.day.year_month()),
     calendars.same_month_last_year,
     policy,
-    march_10,
+    cutoff,
     sale => sale.day.day,
     calendars.days_in_month,
     span,
@@ -160,3 +161,42 @@ test february_against_january {
 }
 
 expect february_against_january(29, :same_time) fails :cutoff_outside("2026-02")
+
+fn steady_sales(first: Date, last: Date) -> List<Sale> {
+  first.through(last).map(day => sale("Quay", day, 100))
+}
+
+test "a cutoff after the span cuts nothing, but is still checked" {
+  sales = steady_sales(date(2026, 1, 1), date(2027, 3, 31))
+  span = [month(2027, 1)]
+  expect year_on_year(sales, span).totals.like_for_like == sums(3100, 3100)
+  expect year_on_year(sales, span, cutoff: Cutoff {
+    ..march_10,
+    elapsed: 32,
+  }) fails :cutoff_outside("2027-03")
+}
+
+// Totals 2025 up to March 10, with years as the periods.
+fn year_so_far(time_of: pure fn(Date) -> Int, length_of: pure fn(Int) -> Size) -> Sums {
+  today = date(2025, 3, 10)
+  report = lookback.compare_span_to_date(
+    steady_sales(date(2024, 1, 1), today),
+    sale => (0, Int(sale.day.year)),
+    year => [year - 1],
+    reporting,
+    Cutoff { period: 2025, elapsed: time_of(today), portion: :same_time },
+    sale => time_of(sale.day),
+    length_of,
+    [2025],
+    sale => sale.amount,
+    (_, _) => false,
+  )
+
+  report.totals.like_for_like
+}
+
+test "a year to date is a day out after a February 29, unless every year is counted with one" {
+  expect year_so_far(day => day.day_of_year(), year => if year == 2024 { 366 } else { 365 })
+    == sums(6900, 6900)
+  expect year_so_far(day => Date { ..day, year: 2024 }.day_of_year(), _ => 366) == sums(6900, 7000)
+}

@@ -3,7 +3,9 @@
 import lookback { Cutoff }
 import lookback/newest
 import ../helpers { month, reporting, sums }
-import ./sales { Sale, either_order, first_quarter, pairs_to_date, receipt, report_to_date }
+import ./sales {
+  Sale, either_order, first_quarter, pairs_to_date, receipt, report_to_date, whole_report,
+}
 
 test "a sale that's moved to another month counts there alone, if references hold across the input" {
   sales = either_order([
@@ -22,6 +24,15 @@ test "a sale that's moved to another month counts there alone, if references hol
 
   expect report_to_date(sales, reporting, first_quarter, :within_period).totals.like_for_like
     == sums(220, 190)
+}
+
+test "a sale that's moved a year on isn't its own counterpart, if references hold across the input" {
+  sales = either_order([receipt(7, (2026, 3, 5), 100), receipt(7, (2027, 3, 5), 110, 2)])
+  span = [month(2027, 3)]
+  report = whole_report(sales, reporting, span, :across_input)
+  expect report.lines.map(line => line.kind) == [:current_only]
+  expect report.totals.all == sums(110, none)
+  expect whole_report(sales, reporting, span).totals.like_for_like == sums(110, 100)
 }
 
 fn at_mill(sale: Sale) -> Sale { Sale { ..sale, store: "Mill" } }
@@ -43,8 +54,8 @@ test "a sale follows its newest version to another store, and then out of the re
   expect later.totals.all == sums(none, 100)
 }
 
-// `pairs_to_date` and `report_to_date` always pass `references`, so these calls are written out.
-test "with a cutoff too, references hold within a period unless the caller says otherwise" {
+// The helpers in sales.tests pass `references`, so these calls are written out.
+test "references hold within a period unless the caller says otherwise" {
   periods = [1, 2]
   now = Cutoff { period: 2, elapsed: 1, portion: :same_time }
   pairs = newest.compare_to_date(
@@ -75,4 +86,17 @@ test "with a cutoff too, references hold within a period unless the caller says 
     n => n,
   )
   expect report.totals.like_for_like == sums(100, 100)
+
+  whole = newest.compare_span(
+    periods,
+    n => (0, n),
+    n => [n - 1],
+    reporting,
+    [2],
+    _ => 100,
+    (_, _) => false,
+    _ => 7,
+    n => n,
+  )
+  expect whole == report
 }

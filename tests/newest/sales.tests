@@ -79,13 +79,20 @@ pub fn pairs_to_date<Row: HoldsSale + Equal + Copy>(
   )
 }
 
-pub fn january_report(sales: [Sale], policy: Policy = one_item_each) -> Report<Text, YearMonth> {
-  january_report_by(sales, policy, calendars.same_month_last_year)
+pub fn whole_report(
+  sales: [Sale],
+  policy: Policy = one_item_each,
+  span: [YearMonth] = [month(2027, 1)],
+  references: References = :within_period,
+) -> Report<Text, YearMonth> {
+  whole_report_by(sales, policy, span, references, calendars.same_month_last_year)
 }
 
-pub fn january_report_by(
+pub fn whole_report_by(
   sales: [Sale],
   policy: Policy,
+  span: [YearMonth],
+  references: References,
   step_back: fn(YearMonth) -> List<YearMonth>,
 ) -> Report<Text, YearMonth> {
   newest.compare_span(
@@ -93,11 +100,12 @@ pub fn january_report_by(
     key_of,
     step_back,
     policy,
-    [month(2027, 1)],
+    span,
     sale => sale.amount,
     (_, _) => false,
     sale => sale.reference,
     sale => sale.revision,
+    references,
   )
 }
 

@@ -1,11 +1,12 @@
 // Versions that share a figure's highest revision are either a repeat, which counts once, or a tie.
 
-import lookback { Cutoff }
+import lookback { Cutoff, Report }
+import time { YearMonth }
 import lookback/newest { Tie }
 import ../helpers { march_10, month, one_item_each, reporting, sums }
 import ./sales {
-  HoldsSale, Sale, either_order, first_quarter, january_report, january_report_by, pairs_of,
-  pairs_to_date, receipt, report_to_date, total,
+  HoldsSale, Sale, either_order, first_quarter, pairs_of, pairs_to_date, receipt, report_to_date,
+  total, whole_report, whole_report_by,
 }
 
 test "a tie is refused in either order and under either policy, until a later revision settles it" {
@@ -41,7 +42,7 @@ test "a lone version is never tied with itself" {
 
 test "a tie on either side of a span is refused" {
   year = each(2026, 2027)
-  expect january_report([total("Quay", year, 100), total("Quay", year, 105)], reporting) fails Tie(
+  expect whole_report([total("Quay", year, 100), total("Quay", year, 105)], reporting) fails Tie(
     tie
   ) and tie.period == "{year}-01"
   expect report_to_date(
@@ -54,7 +55,7 @@ test "a tie that a span doesn't take in changes nothing" {
   sales: List<Sale> = [total("Quay", 2027, 120), total("Quay", 2026, 100)]
   year = each(2025, 2028)
   tied = sales + [total("Quay", year, 90), total("Quay", year, 95)]
-  expect january_report(tied) == january_report(sales)
+  expect whole_report(tied) == whole_report(sales)
 
   span = [month(2027, 1), month(2028, 1)]
   expect report_to_date(tied, span: span).totals.all == sums(120, 100)
@@ -129,13 +130,22 @@ test "rows that are equal by their own test are a tie under a cutoff if their ti
   expect pairs_to_date(rows, reporting) fails Tie(tie) and tie == due
 }
 
-fn tied_last_year() -> List<Sale> {
-  either_order([total("Quay", 2027, 110), total("Quay", 2026, 100), total("Quay", 2026, 90)])
+test "pairs take rows that are equal by their own test for a repeat, and hand back the first" {
+  sales = either_order([receipt(7, (2027, 1, 5), 100), receipt(7, (2027, 1, 5), 90)])
+  pairs = pairs_of(by_receipt(sales), reporting)
+  expect pairs.size == 1 and pairs[0].items.map(row => row.held) == [sales[0]]
+}
+
+// Totals January 2027, where January 2026 has a tie.
+fn report_by(step_back: fn(YearMonth) -> List<YearMonth>) -> Report<Text, YearMonth> {
+  sales =
+    either_order([total("Quay", 2027, 110), total("Quay", 2026, 100), total("Quay", 2026, 90)])
+  whole_report_by(sales, reporting, [month(2027, 1)], :within_period, step_back)
 }
 
 test "a step's first answer holds for the whole call, so a later one can't lead to a tie" {
   var questions = 0
-  report = january_report_by(tied_last_year(), reporting, _ => {
+  report = report_by(_ => {
     questions += 1
     [month(if questions == 1 { 2025 } else { 2026 }, 1)]
   })
@@ -148,7 +158,7 @@ test "a step's first answer holds for the whole call, so a later one can't lead 
 
 test "nor can a later answer lead away from a tie" {
   var questions = 0
-  expect january_report_by(tied_last_year(), reporting, _ => {
+  expect report_by(_ => {
     questions += 1
     [month(if questions == 1 { 2026 } else { 2025 }, 1)]
   }) fails Tie(tie) and tie.period == "2026-01"

@@ -5,7 +5,7 @@ import lookback/calendars
 import lookback/newest
 import ../helpers { month, one_item_each, reporting, sums }
 import ./sales {
-  Sale, january_report, key_of, pairs_of, pairs_to_date, receipt, report_to_date, total,
+  Sale, key_of, pairs_of, pairs_to_date, receipt, report_to_date, total, whole_report,
 }
 
 test "a correction replaces its figure on both sides of a pair, if that's asked for" {
@@ -68,12 +68,12 @@ test "revisions needn't start at 1, be in order or follow on" {
     total("Mill", 2026, 70, 3),
   ]
 
-  expect january_report(sales).totals.like_for_like == sums(210, 170)
+  expect whole_report(sales).totals.like_for_like == sums(210, 170)
 }
 
 test "a correction to zero is a figure like any other" {
   sales = [total("Quay", 2027, 120), total("Quay", 2026, 100), total("Quay", 2026, 0, 2)]
-  expect january_report(sales).totals.like_for_like == sums(120, 0)
+  expect whole_report(sales).totals.like_for_like == sums(120, 0)
 }
 
 expect report_to_date(corrected_days(), reporting).totals.like_for_like == sums(1140, 990)
