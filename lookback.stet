@@ -8,6 +8,7 @@ pub module
 
 must not panic
 
+part common/cutoff
 part proofs/lemmas
 part proofs/span
 part rules

@@ -104,7 +104,7 @@ pub fn compare_to_date<Item: Equal + Copy, Series: Key + Ordered + Shown + Copy 
   claim if plain succeeds { succeeds or fails Tie(_) }
   claim if fails Tie(_) { has_tie }
 
-  cutoff.check(length_of(cutoff.period))
+  _ = cutoff.check(length_of)
   (kept, rivals) = keep_newest(items, key_of, reference_of, revision_of, references)
   refuse_ties(
     rivals,
@@ -214,13 +214,10 @@ pub fn compare_span_to_date<Item: Copy, Series: Key + Ordered + Shown + Copy + O
   claim if plain succeeds { succeeds or fails Tie(_) }
   claim if fails Tie(_) { has_tie }
 
-  length = length_of(cutoff.period)
-  cutoff.check(length)
-
-  plan = lookback.plan_span(span.filter(period => period <= cutoff.period), step_back, policy)
-  prove lookback.is_plan_of(plan, reached, step_back, policy)
+  to_date = lookback.plan_span_to_date(span, step_back, policy, cutoff, length_of)
+  prove lookback.is_plan_of(to_date.plan, reached, step_back, policy)
   prove every item in items {
-    plan.includes(key_of(item).1) == is_taken_in(key_of(item).1, reached, step_back, policy)
+    to_date.plan.includes(key_of(item).1) == is_taken_in(key_of(item).1, reached, step_back, policy)
   }
 
   (kept, rivals) = keep_newest(items, key_of, reference_of, revision_of, references)
@@ -228,11 +225,11 @@ pub fn compare_span_to_date<Item: Copy, Series: Key + Ordered + Shown + Copy + O
     rivals,
     key_of,
     reference_of,
-    period => plan.includes(period),
+    period => to_date.plan.includes(period),
     (a, b) => elapsed_at(a) == elapsed_at(b) and amount_of(a) == amount_of(b),
   )
   lookback.total_by_plan_to_date(
-    kept, key_of, plan, policy, cutoff, length, elapsed_at, length_of, amount_of, is_incomplete,
+    kept, key_of, to_date, policy, elapsed_at, length_of, amount_of, is_incomplete,
   )
 }
 

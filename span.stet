@@ -144,47 +144,46 @@ pub fn compare_span_to_date<Item: Copy, Series: Key + Ordered + Shown + Copy + O
     }
   }
 
-  length = length_of(cutoff.period)
-  cutoff.check(length)
-
-  plan = plan_span(span.filter(period => period <= cutoff.period), step_back, policy)
-  prove is_plan_of(plan, reached, step_back, policy)
+  to_date = plan_span_to_date(span, step_back, policy, cutoff, length_of)
+  prove is_plan_of(to_date.plan, reached, step_back, policy)
   proof planned_are_consistent(
-    entries_to_date(items, key_of, amount_of, plan, cutoff, elapsed_at, length_of),
-    plan,
+    entries_to_date(items, key_of, amount_of, to_date.plan, cutoff, elapsed_at, length_of),
+    to_date.plan,
     reached,
     step_back,
     policy,
   )
   total_by_plan_to_date(
-    items, key_of, plan, policy, cutoff, length, elapsed_at, length_of, amount_of, is_incomplete,
+    items, key_of, to_date, policy, elapsed_at, length_of, amount_of, is_incomplete,
   )
 }
 
-// The same for `compare_span_to_date`. The cutoff's own period has `length`.
+// The same for `compare_span_to_date`.
 internal fn total_by_plan_to_date<Item: Copy, Series: Key + Ordered + Shown + Copy + Owned, Period: Key + Ordered + Shown + Copy + Owned>(
   items: [Item],
   key_of: pure fn(Item) -> (Series, Period),
-  plan: Plan<Period>,
+  to_date: PlanToDate<Period>,
   policy: Policy,
-  cutoff: Cutoff<Period>,
-  length: Size,
   elapsed_at: pure fn(Item) -> Int,
   length_of: pure fn(Period) -> Size,
   amount_of: pure fn(Item) -> Int,
   is_incomplete: pure fn(Series, Period) -> Bool,
 ) -> Report<Series, Period> fails Refusal {
-  require 0 <= cutoff.elapsed <= length
-  proved require length == length_of(cutoff.period)
+  proved require to_date.checked.length == length_of(to_date.checked.cutoff.period)
 
-  spec due = entries_to_date(items, key_of, amount_of, plan, cutoff, elapsed_at, length_of)
-  spec has_bad_item =
-    has_bad_item_to_date(items, key_of, plan, policy, cutoff, elapsed_at, length_of)
+  spec due = entries_to_date(
+    items, key_of, amount_of, to_date.plan, to_date.checked.cutoff, elapsed_at, length_of,
+  )
+  spec has_bad_item = has_bad_item_to_date(
+    items, key_of, to_date.plan, policy, to_date.checked.cutoff, elapsed_at, length_of,
+  )
   claim if are_consistent(due) {
     fails == (has_bad_item or has_large_sum(due, is_incomplete))
       and if succeeds { is_report_of(result, due, is_incomplete) }
   }
 
+  PlanToDate { plan, checked } = to_date
+  cutoff = checked.cutoff
   check_item_times(
     items.filter(item => plan.includes(key_of(item).1)),
     key_of,
@@ -201,7 +200,7 @@ internal fn total_by_plan_to_date<Item: Copy, Series: Key + Ordered + Shown + Co
   prove has_bad_item == has_several_items(so_far, key_of, plan, policy)
   check_several_items(so_far, key_of, plan, policy)
   entries = enter_items(so_far, key_of, amount_of, plan, (item, period) => {
-    cutoff.matches(length, period, key_of(item).1, elapsed_at(item), length_of)
+    checked.admits_earlier(period, key_of(item).1, elapsed_at(item), length_of)
   })
 
   prove identical(
@@ -216,25 +215,6 @@ internal fn total_by_plan_to_date<Item: Copy, Series: Key + Ordered + Shown + Co
   )
   prove identical(entries, due)
   make_report(entries, is_incomplete)
-}
-
-// Whether a time in an earlier period is within the cutoff that matches `period`'s, if it has one.
-// The cutoff's own period has `length`.
-fn Cutoff.matches<Period: Equal>(
-  self,
-  length: Size,
-  period: Period,
-  earlier: Period,
-  elapsed: Int,
-  length_of: fn(Period) -> Size,
-) -> Bool {
-  require 0 <= @elapsed <= length
-  claim if length == length_of(@period) {
-    result == is_matched(self, period, earlier, elapsed, length_of)
-  }
-
-  if period != @period or @elapsed == length { return true }
-  elapsed <= @matching(length, earlier, length_of)
 }
 
 fn check_several_items<Item: Copy, Series: Key + Ordered + Shown + Copy + Owned, Period: Key + Ordered + Shown + Copy + Owned>(

@@ -1,18 +1,6 @@
 // Compares a period that's only partly over with the same portion of an earlier one.
-//
-// Time within a period is counted from its start, in any whole unit that the caller likes.
 
 part of lookback
-
-// How far the data goes: `elapsed` units into `period`. For the end of March 10, that's 10 days.
-pub data Cutoff<Period> { period: Period, elapsed: Int, portion: Portion }
-
-// What "the same portion" means when two periods differ in length.
-pub type Portion =
-  // 14 days of February match 14 days of January.
-  | same_time
-  // Half of February matches half of January, rounded down to 15 days.
-  | same_share
 
 // Like `compare`, but as things stood at the cutoff. Items beyond it are left out, and the period
 // that it falls in is compared only with what the earlier period had by the matching cutoff. If all
@@ -107,12 +95,11 @@ pub fn compare_to_date<Item: Copy, Series: Key + Ordered + Shown + Copy + Owned,
       )
   }
 
-  length = length_of(cutoff.period)
-  cutoff.check(length)
+  checked = cutoff.check(length_of)
   check_item_times(items, key_of, cutoff, elapsed_at, length_of)
 
   var pairs = compare_so_far(items, key_of, step_back, policy, cutoff, elapsed_at)
-  if cutoff.elapsed == length { return pairs }
+  if not checked.is_unfinished(cutoff.period) { return pairs }
 
   spec whole = pairs
   for at, edit pair in pairs {
@@ -125,7 +112,7 @@ pub fn compare_to_date<Item: Copy, Series: Key + Ordered + Shown + Copy + Owned,
       }
     }
 
-    if pair.period == cutoff.period { pair.cut(cutoff, length, elapsed_at, length_of) }
+    if pair.period == cutoff.period { pair.cut(checked, elapsed_at, length_of) }
   }
 
   prove every i in 0..pairs.size {
@@ -182,39 +169,6 @@ pub fn compare_to_date<Item: Copy, Series: Key + Ordered + Shown + Copy + Owned,
   }
 
   pairs
-}
-
-// A time outside its period was measured from the wrong start or in the wrong unit. Carrying on
-// would quietly put items on the wrong side of a cutoff.
-internal fn Cutoff.check<Period: Shown>(self, length: Size) fails Refusal {
-  claim succeeds == (0 <= @elapsed <= length)
-
-  if not (0 <= @elapsed <= length) { fail :cutoff_outside("{@period}") }
-}
-
-fn check_item_times<Item: Copy, Series: Ordered + Shown + Copy + Owned, Period: Ordered + Shown + Copy + Owned>(
-  items: [Item],
-  key_of: fn(Item) -> (Series, Period),
-  cutoff: Cutoff<Period>,
-  elapsed_at: fn(Item) -> Int,
-  length_of: fn(Period) -> Size,
-) fails Refusal {
-  claim if 0 <= cutoff.elapsed <= length_of(cutoff.period) {
-    fails == has_stray_time(items, key_of, cutoff, elapsed_at, length_of)
-  }
-
-  claim if fails refusal {
-    names_stray_time(refusal, items, key_of, cutoff, elapsed_at, length_of)
-  }
-
-  strays = items.filter(item => {
-    period = key_of(item).1
-    period <= cutoff.period and not (0 <= elapsed_at(item) <= length_of(period))
-  })
-
-  if strays.map(key_of).min() is some((series, period)) {
-    fail :item_outside("{series}", "{period}")
-  }
 }
 
 // Pairs the items up to the cutoff with whole counterparts.
@@ -303,39 +257,23 @@ fn compare_so_far<Item: Copy, Series: Key + Ordered + Shown + Copy + Owned, Peri
   pairs
 }
 
-fn Cutoff.covers<Period: Ordered>(self, period: Period, elapsed: Int) -> Bool {
-  period < @period or (period == @period and elapsed <= @elapsed)
-}
-
-// Returns the point in an earlier period that matches this one, whose own period has `length`.
-fn Cutoff.matching(self, length: Size, earlier: Period, length_of: fn(Period) -> Size) -> Int {
-  require 0 <= @elapsed < length
-  claim if length == length_of(@period) { result == matching_point(self, earlier, length_of) }
-
-  match @portion {
-    :same_time => min(@elapsed, length_of(earlier))
-    :same_share => length_of(earlier).mul_div(@elapsed, length, :floor) else never
-  }
-}
-
 // Leaves out the earlier items that are beyond the matching cutoff. A period with none left mustn't
 // pass for zero.
 fn Pair.cut<Item: Copy, Series, Period: Equal + Copy>(
   edit self,
-  cutoff: Cutoff<Period>,
-  length: Size,
+  checked: CheckedCutoff<Period>,
   elapsed_at: fn(Item) -> Int,
   length_of: fn(Period) -> Size,
 ) {
-  require 0 <= cutoff.elapsed < length
-  claim if length == length_of(cutoff.period) {
-    is_cut_from(self, old self, cutoff, elapsed_at, length_of)
+  require checked.cutoff.elapsed < checked.length
+  claim if checked.length == length_of(checked.cutoff.period) {
+    is_cut_from(self, old self, checked.cutoff, elapsed_at, length_of)
   }
 
-  @cutoff = cutoff.elapsed
+  @cutoff = checked.cutoff.elapsed
   :found(parts) = @counterpart else return
   shortened = parts.map(part => {
-    limit = cutoff.matching(length, part.period, length_of)
+    limit = checked.limit_in(part.period, length_of)
     Part {
       period: part.period,
       items: part.items.filter(item => elapsed_at(item) <= limit),

@@ -46,6 +46,22 @@ internal fn plan_span<Period: Key + Ordered + Shown + Copy + Owned>(
   Plan { current, earlier }
 }
 
+// A plan of the span's periods up to a cutoff's, and that cutoff.
+internal data PlanToDate<Period: Key + Owned> { plan: Plan<Period>, checked: CheckedCutoff<Period> }
+
+// The cutoff is checked first, so that the step isn't asked in a call that's refused for it.
+internal fn plan_span_to_date<Period: Key + Ordered + Shown + Copy + Owned>(
+  span: [Period],
+  step_back: fn(Period) -> List<Period>,
+  policy: Policy,
+  cutoff: Cutoff<Period>,
+  length_of: fn(Period) -> Size,
+) -> PlanToDate<Period> fails Refusal {
+  checked = cutoff.check(length_of)
+  plan = plan_span(span.filter(period => period <= cutoff.period), step_back, policy)
+  PlanToDate { plan, checked }
+}
+
 fn choose_for_each<Period: Key + Ordered + Shown + Copy + Owned>(
   span: [Period],
   step_back: fn(Period) -> List<Period>,
