@@ -8,7 +8,9 @@ pub module
 
 must not panic
 
+part common/choice
 part common/cutoff
+part common/groups
 part proofs/lemmas
 part proofs/span
 part rules
@@ -170,34 +172,35 @@ pub fn compare<Item: Copy, Series: Key + Ordered + Shown + Copy + Owned, Period:
   claim fails == is_refused(items, key_of, step_back, policy)
   claim if fails refusal { is_true_reason(refusal, items, key_of, step_back, policy) }
 
-  groups = group_items(items, key_of)
+  groups = items.group_by(key_of)
+  prove are_groups_of(groups, items, key_of)
 
   // Going through the groups in order also keeps a refusal from depending on the input's order.
-  entries = sorted_entries(groups)
-  prove every entry in entries {
-    any item in items { key_of(item) == entry.key }
+  in_order = in_key_order(groups)
+  prove every keyed in in_order {
+    any item in items { key_of(item) == keyed.0 }
   } by {
-    spec group = items_at(items, key_of, entry.key.0, entry.key.1)
-    prove items.has(group[0]) and key_of(group[0]) == entry.key
+    spec group = items_at(items, key_of, keyed.0.0, keyed.0.1)
+    prove items.has(group[0]) and key_of(group[0]) == keyed.0
   }
 
   prove every item in items {
-    any entry in entries { entry.key == key_of(item) }
+    any keyed in in_order { keyed.0 == key_of(item) }
   }
 
-  prove every entry in entries {
-    identical(entry.value, items_at(items, key_of, entry.key.0, entry.key.1))
+  prove every keyed in in_order {
+    identical(keyed.1, items_at(items, key_of, keyed.0.0, keyed.0.1))
   }
 
   // The step may be slow or change its answers, so each period's choice is kept for the next
   // series.
   var choices = Map<Period, Choice<Period>>()
-  spec sorted = entries
+  spec sorted = in_order
   var pairs = List<Pair<Item, Series, Period>>()
-  for at, entry in take entries {
+  for at, keyed in take in_order {
     invariant pairs.size == at and every i, pair in pairs {
-      (pair.series, pair.period) == sorted[i].key
-        and identical(pair.items, sorted[i].value)
+      (pair.series, pair.period) == sorted[i].0
+        and identical(pair.items, sorted[i].1)
         and is_paired(pair, groups, step_back(pair.period), policy)
     }
 
@@ -206,7 +209,7 @@ pub fn compare<Item: Copy, Series: Key + Ordered + Shown + Copy + Owned, Period:
         and is_choice_of(choice, step_back(known), policy)
     }
 
-    MapEntry { key: (series, period), value: group } = take entry
+    ((series, period), group) = take keyed
     if group.size > 1 and policy.several_items == :refuse {
       fail Refusal.several_items("{series}", "{period}")
     }
@@ -222,31 +225,6 @@ pub fn compare<Item: Copy, Series: Key + Ordered + Shown + Copy + Owned, Period:
   }
 
   pairs
-}
-
-fn group_items<Item: Copy, Series: Key + Copy + Owned, Period: Key + Copy + Owned>(
-  items: [Item],
-  key_of: fn(Item) -> (Series, Period),
-) -> Map<(Series, Period), List<Item>> {
-  claim are_groups_of(result, items, key_of)
-
-  items.group_by(key_of)
-}
-
-fn sorted_entries<K: Key + Ordered + Copy, V: Copy>(map: Map<K, V>) -> List<MapEntry<K, V>> {
-  claim every j in 0..result.size {
-    every i in 0..j { result[i].key < result[j].key }
-  }
-
-  claim every entry in result {
-    map.has(entry.key) and identical(map[entry.key], entry.value)
-  }
-
-  claim every key, _ in map {
-    any entry in result { entry.key == key }
-  }
-
-  map.entry_list().sorted_by(entry => entry.key)
 }
 
 fn find_counterpart<Item: Copy, Series: Key + Copy + Owned, Period: Key + Ordered + Copy + Owned>(
@@ -268,41 +246,6 @@ fn find_counterpart<Item: Copy, Series: Key + Copy + Owned, Period: Key + Ordere
     :chosen(periods) => look_up(groups, series, periods)
     :no_period => :missing(:no_period)
     :ambiguous(periods) => :ambiguous(periods)
-  }
-}
-
-// What the calendar and the policy give a period to compare with, whatever items there are.
-internal type Choice<Period> = chosen(List<Period>) | no_period | ambiguous(List<Period>)
-
-// Applies the policy to the periods that the calendar gave for `period`.
-fn choose_periods<Period: Ordered + Shown + Copy + Owned>(
-  period: Period,
-  candidates: [Period],
-  policy: Policy,
-) -> Choice<Period> fails Refusal {
-  claim fails == is_step_refused(period, candidates, policy)
-  claim if fails refusal { is_step_fault(refusal, period, candidates, policy) }
-  claim if succeeds { is_choice_of(result, candidates, policy) }
-
-  // A period that's compared with itself would show no change, and look like a real answer.
-  if candidates.any(candidate => candidate >= period) { fail :not_earlier("{period}") }
-
-  var earlier = candidates.sorted()
-  earlier.dedup()
-  proof ends_are_chosen(earlier, candidates, policy)
-  match earlier.size {
-    0 => match policy.no_period {
-      :report => :no_period
-      :refuse => fail :no_period("{period}")
-    }
-    1 => :chosen(earlier)
-    else => match policy.several_periods {
-      :report => :ambiguous(earlier)
-      :refuse => fail :several_periods("{period}")
-      :earliest => :chosen(earlier[..1])
-      :latest => :chosen(earlier[earlier.size - 1..])
-      :together => :chosen(earlier)
-    }
   }
 }
 

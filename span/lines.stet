@@ -140,7 +140,7 @@ fn make_line<Series: Ordered + Copy + Owned, Period: Key + Ordered + Copy + Owne
   claim if fails refusal { refusal == :sum_too_large }
 
   Comparison { period, choice } = comparison
-  current = total_where(entries, entry => entry.side == :current, entry => entry.amount)
+  current = sum_or_none(entries, entry => entry.side == :current, entry => entry.amount)
   counterpart = sum_counterpart(entries, choice)
   kind: Kind = match counterpart {
     :found(_, _) if current is none => :earlier_only
@@ -181,7 +181,7 @@ fn sum_counterpart<Series, Period: Key + Copy + Owned>(
         return :missing(:nothing_by_cutoff(late))
       }
 
-      :found(periods, sum_where(entries, entry => entry.side == :earlier, entry => entry.amount))
+      :found(periods, sum_or_zero(entries, entry => entry.side == :earlier, entry => entry.amount))
     }
   }
 }

@@ -31,39 +31,6 @@ fn add_up_by<Series: Copy, Period: Copy, K: Key + Ordered + Copy + Owned>(
   groups.map(group => (group.0, add_up(group.1)))
 }
 
-fn sorted_groups<T: Copy, K: Key + Ordered + Copy + Owned>(
-  items: [T],
-  key_of: fn(T) -> K,
-) -> List<(K, List<T>)> {
-  claim every j in 0..result.size {
-    every i in 0..j { result[i].0 < result[j].0 }
-  }
-
-  claim every item in items {
-    any group in result { group.0 == key_of(item) }
-  }
-
-  claim every group in result {
-    any item in items { group.0 == key_of(item) }
-  }
-
-  claim every group in result {
-    identical(group.1, items.filter(item => key_of(item) == group.0))
-  }
-
-  var groups = items.group_by(key_of).into_list()
-  groups.sort_with((a, b) => a.0 < b.0)
-  prove every group in groups {
-    any item in items { group.0 == key_of(item) }
-  } by {
-    spec own = items.filter(item => key_of(item) == group.0)
-    prove own.size > 0
-    prove items.has(own[0]) and key_of(own[0]) == group.0
-  }
-
-  groups
-}
-
 fn add_up<Series, Period>(postings: [Posting<Series, Period>]) -> Totals fails Refusal {
   claim if succeeds { are_totals_of(result, postings) }
   claim fails == has_large_total(postings)
@@ -100,12 +67,12 @@ fn add_sides<Series, Period>(
     posting => posting.side == :earlier and is_wanted(posting.kind),
   )
   Sums {
-    current: total_where(
+    current: sum_or_none(
       postings,
       posting => posting.side == :current and is_wanted(posting.kind),
       posting => posting.amount,
     ),
-    earlier: total_where(
+    earlier: sum_or_none(
       postings,
       posting => posting.side == :earlier and is_wanted(posting.kind),
       posting => posting.amount,
@@ -114,18 +81,19 @@ fn add_sides<Series, Period>(
 }
 
 // A total of nothing is none, since zero is a figure like any other.
-fn total_where<T>(entries: [T], is_wanted: fn(T) -> Bool, amount_of: fn(T) -> Int) -> Int?
+fn sum_or_none<T>(entries: [T], is_wanted: fn(T) -> Bool, amount_of: fn(T) -> Int) -> Int?
     fails Refusal {
   spec amounts = entries.filter(is_wanted).map(amount_of)
   claim if succeeds { is_total_of(result, amounts) }
   claim fails == is_too_large(amounts)
   claim if fails refusal { refusal == :sum_too_large }
 
-  if entries.any(is_wanted) { sum_where(entries, is_wanted, amount_of) } else { none }
+  if entries.any(is_wanted) { sum_or_zero(entries, is_wanted, amount_of) } else { none }
 }
 
-// Only the answer has to fit in an Int. If each step had to, the input's order would matter.
-fn sum_where<T>(entries: [T], is_wanted: fn(T) -> Bool, amount_of: fn(T) -> Int) -> Int
+// A sum of nothing is zero here, so this is only for a side that's known to have entries. Only the
+// answer has to fit in an Int. If each step had to, the input's order would matter.
+fn sum_or_zero<T>(entries: [T], is_wanted: fn(T) -> Bool, amount_of: fn(T) -> Int) -> Int
     fails Refusal {
   spec amounts = entries.filter(is_wanted).map(amount_of)
   claim if succeeds { result == amounts.sum() }
