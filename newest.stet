@@ -4,14 +4,16 @@
 // receipt's number, and `revision_of` gives its revision. Of a figure's versions, only the one with
 // the highest revision is compared. A third, `references`, may say that they hold across the input.
 //
-// Versions that share that revision count once if they agree in all that the comparison uses, and
-// are otherwise a tie. A span uses only times and amounts, so it can't ask whether items are equal.
+// Each call keeps the newest versions (newest/keep), refuses any tie among those that share a
+// highest revision (newest/ties), and makes the plain comparison of what's kept.
 
 pub module
 
 must not panic
 
+part newest/keep
 part newest/rules
+part newest/ties
 
 import ./lookback { Cutoff, Pair, Policy, Refusal, Report }
 
@@ -46,21 +48,20 @@ pub fn compare<Item: Equal + Copy, Series: Key + Ordered + Shown + Copy + Owned,
 ) -> List<Pair<Item, Series, Period>> fails Refusal | Tie {
   // Unless there's a tie, the answer is that of the plain comparison on what's kept.
   spec plain = lookback.compare(
-    keep_newest(items, key_of, reference_of, revision_of, references).0,
+    keep_newest(items, key_of, reference_of, revision_of, references).kept,
     key_of,
     step_back,
     policy,
   )
-  spec has_tie = any item in items {
-    is_tied(item, items, key_of, reference_of, revision_of, references, other => other != item)
-  }
+  spec feed = feed_of(items, key_of, reference_of, revision_of, references)
+  spec has_tie = any version in feed.versions { feed.is_tied(version, (a, b) => a != b) }
 
   claim if succeeds { not has_tie and plain succeeds and identical(result, plain) }
   claim if plain succeeds { succeeds or fails Tie(_) }
   claim if fails Tie(_) { has_tie }
 
-  (kept, rivals) = keep_newest(items, key_of, reference_of, revision_of, references)
-  refuse_ties(rivals, key_of, reference_of, _ => true, (a, b) => a == b)
+  Newest { kept, rivals } = keep_newest(items, key_of, reference_of, revision_of, references)
+  refuse_ties(rivals, key_of, reference_of, _ => true, (a, b) => is_repeat_in_pairs(a, b, untimed))
   lookback.compare(kept, key_of, step_back, policy)
 }
 
@@ -79,7 +80,7 @@ pub fn compare_to_date<Item: Equal + Copy, Series: Key + Ordered + Shown + Copy 
   references: References = :within_period,
 ) -> List<Pair<Item, Series, Period>> fails Refusal | Tie {
   spec plain = lookback.compare_to_date(
-    keep_newest(items, key_of, reference_of, revision_of, references).0,
+    keep_newest(items, key_of, reference_of, revision_of, references).kept,
     key_of,
     step_back,
     policy,
@@ -87,17 +88,10 @@ pub fn compare_to_date<Item: Equal + Copy, Series: Key + Ordered + Shown + Copy 
     elapsed_at,
     length_of,
   )
-  spec has_tie = any item in items {
-    key_of(item).1 <= cutoff.period
-      and is_tied(
-        item,
-        items,
-        key_of,
-        reference_of,
-        revision_of,
-        references,
-        other => elapsed_at(other) != elapsed_at(item) or other != item,
-      )
+  spec feed = feed_of(items, key_of, reference_of, revision_of, references)
+  spec has_tie = any version in feed.versions {
+    version.key.1 <= cutoff.period
+      and feed.is_tied(version, (a, b) => elapsed_at(a) != elapsed_at(b) or a != b)
   }
 
   claim if succeeds { not has_tie and plain succeeds and identical(result, plain) }
@@ -105,13 +99,13 @@ pub fn compare_to_date<Item: Equal + Copy, Series: Key + Ordered + Shown + Copy 
   claim if fails Tie(_) { has_tie }
 
   _ = cutoff.check(length_of)
-  (kept, rivals) = keep_newest(items, key_of, reference_of, revision_of, references)
+  Newest { kept, rivals } = keep_newest(items, key_of, reference_of, revision_of, references)
   refuse_ties(
     rivals,
     key_of,
     reference_of,
     period => period <= cutoff.period,
-    (a, b) => elapsed_at(a) == elapsed_at(b) and a == b,
+    (a, b) => is_repeat_in_pairs(a, b, elapsed_at),
   )
   lookback.compare_to_date(kept, key_of, step_back, policy, cutoff, elapsed_at, length_of)
 }
@@ -130,7 +124,7 @@ pub fn compare_span<Item: Copy, Series: Key + Ordered + Shown + Copy + Owned, Pe
   references: References = :within_period,
 ) -> Report<Series, Period> fails Refusal | Tie {
   spec plain = lookback.compare_span(
-    keep_newest(items, key_of, reference_of, revision_of, references).0,
+    keep_newest(items, key_of, reference_of, revision_of, references).kept,
     key_of,
     step_back,
     policy,
@@ -138,17 +132,10 @@ pub fn compare_span<Item: Copy, Series: Key + Ordered + Shown + Copy + Owned, Pe
     amount_of,
     is_incomplete,
   )
-  spec has_tie = any item in items {
-    is_taken_in(key_of(item).1, span, step_back, policy)
-      and is_tied(
-        item,
-        items,
-        key_of,
-        reference_of,
-        revision_of,
-        references,
-        other => amount_of(other) != amount_of(item),
-      )
+  spec feed = feed_of(items, key_of, reference_of, revision_of, references)
+  spec has_tie = any version in feed.versions {
+    is_taken_in(version.key.1, span, step_back, policy)
+      and feed.is_tied(version, (a, b) => amount_of(a) != amount_of(b))
   }
 
   claim if succeeds { not has_tie and plain succeeds and identical(result, plain) }
@@ -157,13 +144,17 @@ pub fn compare_span<Item: Copy, Series: Key + Ordered + Shown + Copy + Owned, Pe
 
   // Ties and totals go by one plan, since the step might not give the same answers again.
   plan = lookback.plan_span(span, step_back, policy)
-  (kept, rivals) = keep_newest(items, key_of, reference_of, revision_of, references)
+  prove every version in feed.versions {
+    plan.includes(version.key.1) == is_taken_in(version.key.1, span, step_back, policy)
+  }
+
+  Newest { kept, rivals } = keep_newest(items, key_of, reference_of, revision_of, references)
   refuse_ties(
     rivals,
     key_of,
     reference_of,
     period => plan.includes(period),
-    (a, b) => amount_of(a) == amount_of(b),
+    (a, b) => is_repeat_in_span(a, b, untimed, amount_of),
   )
   lookback.total_by_plan(kept, key_of, plan, policy, amount_of, is_incomplete)
 }
@@ -186,7 +177,7 @@ pub fn compare_span_to_date<Item: Copy, Series: Key + Ordered + Shown + Copy + O
 ) -> Report<Series, Period> fails Refusal | Tie {
   spec reached = span.filter(period => period <= cutoff.period)
   spec plain = lookback.compare_span_to_date(
-    keep_newest(items, key_of, reference_of, revision_of, references).0,
+    keep_newest(items, key_of, reference_of, revision_of, references).kept,
     key_of,
     step_back,
     policy,
@@ -197,16 +188,12 @@ pub fn compare_span_to_date<Item: Copy, Series: Key + Ordered + Shown + Copy + O
     amount_of,
     is_incomplete,
   )
-  spec has_tie = any item in items {
-    is_taken_in(key_of(item).1, reached, step_back, policy)
-      and is_tied(
-        item,
-        items,
-        key_of,
-        reference_of,
-        revision_of,
-        references,
-        other => elapsed_at(other) != elapsed_at(item) or amount_of(other) != amount_of(item),
+  spec feed = feed_of(items, key_of, reference_of, revision_of, references)
+  spec has_tie = any version in feed.versions {
+    is_taken_in(version.key.1, reached, step_back, policy)
+      and feed.is_tied(
+        version,
+        (a, b) => elapsed_at(a) != elapsed_at(b) or amount_of(a) != amount_of(b),
       )
   }
 
@@ -216,140 +203,19 @@ pub fn compare_span_to_date<Item: Copy, Series: Key + Ordered + Shown + Copy + O
 
   to_date = lookback.plan_span_to_date(span, step_back, policy, cutoff, length_of)
   prove lookback.is_plan_of(to_date.plan, reached, step_back, policy)
-  prove every item in items {
-    to_date.plan.includes(key_of(item).1) == is_taken_in(key_of(item).1, reached, step_back, policy)
+  prove every version in feed.versions {
+    to_date.plan.includes(version.key.1) == is_taken_in(version.key.1, reached, step_back, policy)
   }
 
-  (kept, rivals) = keep_newest(items, key_of, reference_of, revision_of, references)
+  Newest { kept, rivals } = keep_newest(items, key_of, reference_of, revision_of, references)
   refuse_ties(
     rivals,
     key_of,
     reference_of,
     period => to_date.plan.includes(period),
-    (a, b) => elapsed_at(a) == elapsed_at(b) and amount_of(a) == amount_of(b),
+    (a, b) => is_repeat_in_span(a, b, elapsed_at, amount_of),
   )
   lookback.total_by_plan_to_date(
     kept, key_of, to_date, policy, elapsed_at, length_of, amount_of, is_incomplete,
   )
-}
-
-// A version that was kept, and a later item that shares its figure and its revision.
-type Rival<Item> { kept: read Item, other: read Item }
-
-// Returns the newest version of each figure, in the input's order, and their rivals. Which of two
-// rivals is kept depends on that order, so if they're a tie, it mustn't reach an answer.
-fn keep_newest<Item: Copy, K: Key + Copy + Owned, Reference: Key + Copy + Owned>(
-  items: [Item],
-  key_of: fn(Item) -> K,
-  reference_of: fn(Item) -> Reference,
-  revision_of: fn(Item) -> Int,
-  references: References,
-) -> (List<Item>, List<Rival<Item>>) {
-  claim are_newest_of(result.0, items, key_of, reference_of, revision_of, references)
-  claim every rival in result.1 {
-    is_among(rival.kept, result.0)
-      and is_rival(rival, items, key_of, reference_of, revision_of, references)
-  }
-
-  claim every item in items {
-    if is_newest(item, items, key_of, reference_of, revision_of, references) {
-      is_among(item, result.0) or any rival in result.1 { identical(rival.other, item) }
-    }
-  }
-
-  highest =
-    highest_revisions(items, item => figure_of(item, key_of, reference_of, references), revision_of)
-  var kept = Map<(K?, Reference), read Item>(), rivals = List<Rival<Item>>()
-  for at, item in items {
-    invariant every figure, one in kept {
-      figure_of(one, key_of, reference_of, references) == figure
-        and is_among(one, items)
-        and is_newest(one, items, key_of, reference_of, revision_of, references)
-    }
-
-    invariant every done in items[..at] {
-      if is_newest(done, items, key_of, reference_of, revision_of, references) {
-        kept.get(figure_of(done, key_of, reference_of, references)) is some(one)
-          and (identical(one, done) or any rival in rivals { identical(rival.other, done) })
-      }
-    }
-
-    invariant every rival in rivals {
-      kept.get(figure_of(rival.other, key_of, reference_of, references)) is some(one)
-        and identical(one, rival.kept)
-        and is_rival(rival, items, key_of, reference_of, revision_of, references)
-    }
-
-    figure = figure_of(item, key_of, reference_of, references)
-    if highest.get(figure) != revision_of(item) { continue }
-    match kept.get(figure) {
-      none => kept[figure] = item
-      some(first) => rivals.push(Rival { kept: first, other: item })
-    }
-  }
-
-  (kept.map((_, item) => copy item), rivals)
-}
-
-// What a figure's versions have in common.
-fn figure_of<Item, K: Owned, Reference: Owned>(
-  item: Item,
-  key_of: fn(Item) -> K,
-  reference_of: fn(Item) -> Reference,
-  references: References,
-) -> (K?, Reference) {
-  match references {
-    :within_period => (some(key_of(item)), reference_of(item))
-    :across_input => (none, reference_of(item))
-  }
-}
-
-fn highest_revisions<Item, Figure: Key + Copy + Owned>(
-  items: [Item],
-  identify: fn(Item) -> Figure,
-  revision_of: fn(Item) -> Int,
-) -> Map<Figure, Int> {
-  claim every item in items {
-    result.get(identify(item)) is some(revision) and revision >= revision_of(item)
-  }
-
-  claim every figure, revision in result {
-    any item in items { identify(item) == figure and revision_of(item) == revision }
-  }
-
-  var highest = Map<Figure, Int>()
-  for item in items {
-    revision = revision_of(item)
-    edit so_far = highest.get_or_insert(identify(item), revision)
-    so_far = max(so_far, revision)
-  }
-
-  highest
-}
-
-// A rival is a repeat if it's alike and in the same series and period, and otherwise a tie. A tie
-// that's all in periods that the comparison doesn't look at can't change its answer, so it's let
-// by.
-fn refuse_ties<Item, Series: Ordered + Shown + Copy + Owned, Period: Ordered + Shown + Copy + Owned, Reference: Ordered + Shown + Copy + Owned>(
-  rivals: [Rival<Item>],
-  key_of: fn(Item) -> (Series, Period),
-  reference_of: fn(Item) -> Reference,
-  is_checked: fn(Period) -> Bool,
-  are_alike: fn(Item, Item) -> Bool,
-) fails Tie {
-  claim fails == any rival in rivals {
-    (is_checked(key_of(rival.kept).1) or is_checked(key_of(rival.other).1))
-      and not (key_of(rival.kept) == key_of(rival.other) and are_alike(rival.kept, rival.other))
-  }
-
-  var tied = List<((Series, Period), Reference)>()
-  for Rival { kept, other } in rivals {
-    keys = [key_of(kept), key_of(other)]
-    first = keys.filter(key => is_checked(key.1)).min() else continue
-    if keys[0] != keys[1] or not are_alike(kept, other) { tied.push((first, reference_of(kept))) }
-  }
-
-  if tied.min() is some(((series, period), reference)) {
-    fail Tie { series: "{series}", period: "{period}", reference: "{reference}" }
-  }
 }

@@ -2,84 +2,116 @@
 
 part of newest
 
-pub spec fn is_same_figure<Item, K: Equal, Reference: Equal>(
-  a: Item,
-  b: Item,
-  key_of: fn(Item) -> K,
-  reference_of: fn(Item) -> Reference,
-  references: References,
-) -> Bool {
-  reference_of(a) == reference_of(b) and (references == :across_input or key_of(a) == key_of(b))
+// An item, with what the caller's functions say of it.
+pub spec data Version<Item, K, Reference> {
+  item: Item,
+  key: K,
+  reference: Reference,
+  revision: Int,
 }
 
-// Whether no version of an item's figure has a higher revision.
-pub spec fn is_newest<Item, K: Equal, Reference: Equal>(
-  item: Item,
+// A call's input, as versions of figures. A closure can't be kept in a record, so this holds the
+// answers of the caller's functions instead.
+pub spec data Feed<Item, K, Reference> {
+  versions: [Version<Item, K, Reference>],
+  references: References,
+}
+
+pub spec fn feed_of<Item, K, Reference>(
   items: [Item],
   key_of: fn(Item) -> K,
   reference_of: fn(Item) -> Reference,
   revision_of: fn(Item) -> Int,
   references: References,
+) -> Feed<Item, K, Reference> {
+  versions = items.map(item => Version {
+    item,
+    key: key_of(item),
+    reference: reference_of(item),
+    revision: revision_of(item),
+  })
+
+  Feed { versions, references }
+}
+
+pub spec fn Feed.is_same_figure<Item, K: Equal, Reference: Equal>(
+  self,
+  a: Version<Item, K, Reference>,
+  b: Version<Item, K, Reference>,
+) -> Bool {
+  a.reference == b.reference and (@references == :across_input or a.key == b.key)
+}
+
+// Whether no version of the same figure has a higher revision.
+pub spec fn Feed.is_newest<Item, K: Equal, Reference: Equal>(
+  self,
+  version: Version<Item, K, Reference>,
+) -> Bool {
+  every other in @versions {
+    if @is_same_figure(version, other) { other.revision <= version.revision }
+  }
+}
+
+// Whether a version shares its figure's highest revision with one that lies elsewhere, or whose
+// item differs.
+pub spec fn Feed.is_tied<Item, K: Equal, Reference: Equal>(
+  self,
+  version: Version<Item, K, Reference>,
+  differ: fn(Item, Item) -> Bool,
+) -> Bool {
+  @is_newest(version) and any other in @versions {
+    @is_same_figure(version, other)
+      and other.revision == version.revision
+      and (other.key != version.key or differ(other.item, version.item))
+  }
+}
+
+// Whether `kept` has each figure just once, in a version with its highest revision.
+pub spec fn Feed.is_reduced_to<Item, K: Equal, Reference: Equal>(
+  self,
+  kept: Feed<Item, K, Reference>,
+) -> Bool {
+  (every one in kept.versions { is_among(one, @versions) and @is_newest(one) })
+    and (every version in @versions {
+      any one in kept.versions { @is_same_figure(one, version) }
+    })
+    and every j in 0..kept.versions.size {
+      every i in 0..j { not @is_same_figure(kept.versions[i], kept.versions[j]) }
+    }
+}
+
+// Whether a rival's two items are both newest versions of one figure.
+spec fn Feed.has_rival<Item, K: Equal, Reference: Equal>(self, rival: Rival<Item>) -> Bool {
+  any kept in @versions {
+    any other in @versions {
+      identical(kept.item, rival.kept)
+        and identical(other.item, rival.other)
+        and @is_same_figure(kept, other)
+        and @is_newest(kept)
+        and @is_newest(other)
+    }
+  }
+}
+
+// Whether no item of the same figure has a higher revision.
+spec fn is_highest<Item, Figure: Equal>(
+  item: Item,
+  items: [Item],
+  figure_of: fn(Item) -> Figure,
+  revision_of: fn(Item) -> Int,
 ) -> Bool {
   every other in items {
-    if is_same_figure(item, other, key_of, reference_of, references) {
-      revision_of(other) <= revision_of(item)
-    }
+    if figure_of(other) == figure_of(item) { revision_of(other) <= revision_of(item) }
   }
 }
 
-// Whether an item shares its figure's highest revision with a version that lies elsewhere, or
-// differs from it.
-pub spec fn is_tied<Item, K: Equal, Reference: Equal>(
+spec fn is_highest_among<Item, Figure: Equal>(
   item: Item,
   items: [Item],
-  key_of: fn(Item) -> K,
-  reference_of: fn(Item) -> Reference,
+  figure_of: fn(Item) -> Figure,
   revision_of: fn(Item) -> Int,
-  references: References,
-  differs: fn(Item) -> Bool,
 ) -> Bool {
-  is_newest(item, items, key_of, reference_of, revision_of, references) and any other in items {
-    is_same_figure(item, other, key_of, reference_of, references)
-      and revision_of(other) == revision_of(item)
-      and (key_of(other) != key_of(item) or differs(other))
-  }
-}
-
-// Whether `kept` has each figure of `items` just once, in a version with its highest revision.
-pub spec fn are_newest_of<Item, K: Equal, Reference: Equal>(
-  kept: [Item],
-  items: [Item],
-  key_of: fn(Item) -> K,
-  reference_of: fn(Item) -> Reference,
-  revision_of: fn(Item) -> Int,
-  references: References,
-) -> Bool {
-  (every one in kept {
-    is_among(one, items) and is_newest(one, items, key_of, reference_of, revision_of, references)
-  })
-    and (every item in items {
-      any one in kept { is_same_figure(one, item, key_of, reference_of, references) }
-    })
-    and every j in 0..kept.size {
-      every i in 0..j {
-        not is_same_figure(kept[i], kept[j], key_of, reference_of, references)
-      }
-    }
-}
-
-// Whether a rival's other item is a newest version of the same figure as the one that was kept.
-spec fn is_rival<Item, K: Equal, Reference: Equal>(
-  rival: Rival<Item>,
-  items: [Item],
-  key_of: fn(Item) -> K,
-  reference_of: fn(Item) -> Reference,
-  revision_of: fn(Item) -> Int,
-  references: References,
-) -> Bool {
-  is_among(rival.other, items)
-    and is_newest(rival.other, items, key_of, reference_of, revision_of, references)
-    and is_same_figure(rival.kept, rival.other, key_of, reference_of, references)
+  is_among(item, items) and is_highest(item, items, figure_of, revision_of)
 }
 
 // Unlike `has`, this doesn't use the items' own equality.

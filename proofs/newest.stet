@@ -10,19 +10,10 @@ spec fn are_made_of(
   cutoff: Cutoff<Int>?,
   references: References,
 ) -> Bool {
-  newest.are_newest_of(kept, rows, key_of, reference_of, revision_of, references)
-    and (every row in rows {
-      if is_within(row, cutoff) {
-        not newest.is_tied(
-          row,
-          rows,
-          key_of,
-          reference_of,
-          revision_of,
-          references,
-          other => other != row,
-        )
-      }
+  feed = newest.feed_of(rows, key_of, reference_of, revision_of, references)
+  feed.is_reduced_to(newest.feed_of(kept, key_of, reference_of, revision_of, references))
+    and (every version in feed.versions {
+      if is_within(version.item, cutoff) { not feed.is_tied(version, (a, b) => a != b) }
     })
     and (every row in kept {
       if is_within(row, cutoff) {

@@ -57,6 +57,16 @@ internal fn plan_span_to_date<Period: Key + Ordered + Shown + Copy + Owned>(
   cutoff: Cutoff<Period>,
   length_of: fn(Period) -> Size,
 ) -> PlanToDate<Period> fails Refusal {
+  spec reached = span.filter(period => period <= cutoff.period)
+  claim fails
+    == (not (0 <= cutoff.elapsed <= length_of(cutoff.period))
+      or is_span_refused(reached, step_back, policy))
+  claim if succeeds {
+    is_plan_of(result.plan, reached, step_back, policy)
+      and identical(result.checked.cutoff, cutoff)
+      and result.checked.length == length_of(cutoff.period)
+  }
+
   checked = cutoff.check(length_of)
   plan = plan_span(span.filter(period => period <= cutoff.period), step_back, policy)
   PlanToDate { plan, checked }
