@@ -11,7 +11,8 @@ must not panic
 part common/choice
 part common/cutoff
 part common/groups
-part proofs/lemmas
+part proofs/choice
+part proofs/pairs
 part proofs/span
 part rules
 part span

@@ -1,9 +1,12 @@
 // This file is only here for its proofs. A generic function is proved for the types and functions
 // that it's given, so here the calendar is a table, which can describe any calendar at all.
+//
+// The rows and the calendar are here, with the laws of pairs. Those of spans are in span/proved,
+// and those of corrections in newest/proved.
 
 part newest/proved
 part proofs/newest
-part proofs/shuffling
+part proofs/pairs_shuffling
 part proofs/span_rows
 part proofs/span_shuffling
 part span/proved
@@ -19,6 +22,14 @@ pub data Row { series: Int, period: Int, elapsed: Int, value: Int, reference: In
 pub data Calendar { steps: Map<Int, List<Int>>, lengths: Map<Int, Size> }
 
 pub fn key_of(row: Row) -> (Int, Int) { (row.series, row.period) }
+
+pub fn value_of(row: Row) -> Int { row.value }
+
+pub fn elapsed_of(row: Row) -> Int { row.elapsed }
+
+pub fn reference_of(row: Row) -> Int { row.reference }
+
+pub fn revision_of(row: Row) -> Int { row.revision }
 
 pub fn Calendar.step_back(self, period: Int) -> List<Int> { @steps.get(period) else [] }
 

@@ -2,10 +2,6 @@
 
 part of proved
 
-pub fn reference_of(row: Row) -> Int { row.reference }
-
-pub fn revision_of(row: Row) -> Int { row.revision }
-
 pub fn compare_newest(
   rows: [Row],
   calendar: Calendar,
@@ -70,6 +66,10 @@ pub fn compare_newest(
   pairs
 }
 
+// This claims little itself, but it has to stay. A generic function's claims are only proved for
+// the calls that are made of it, and these are the only calls of `newest`'s two spans on any
+// calendar, with either kind of reference. Each claims to equal the plain span of what's kept, so
+// the laws in span/proved then hold of it too.
 pub fn compare_newest_span(
   rows: [Row],
   request: Request,

@@ -16,10 +16,6 @@ pub fn Request.is_incomplete(self, series: Int, period: Int) -> Bool {
   @incomplete.has((series, period))
 }
 
-pub fn value_of(row: Row) -> Int { row.value }
-
-pub fn elapsed_of(row: Row) -> Int { row.elapsed }
-
 pub fn compare_span(rows: [Row], request: Request) -> Report<Int, Int> {
   claim never panics
 

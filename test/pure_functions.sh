@@ -1,9 +1,11 @@
 #!/bin/sh
+# Checks which of a caller's functions have to be pure: all but the step.
+#
 # A key, a time or a length that changes would make the pairs depend on the order of the input, and
 # on how often it's asked for. So a program that passes such a function has to be refused.
 set -eu
 mkdir -p tmp
-program=tmp/changing_answers.stet
+program=tmp/pure_functions.stet
 trap 'rm -f "$program"' EXIT
 status=0
 module=lookback

@@ -1,4 +1,4 @@
-// Compares 1.4 million shuffled sales: four years of days for each of 1,000 stores.
+// Pairs 1.4 million shuffled sales: four years of days for each of 1,000 stores.
 
 import lookback { Cutoff, Policy }
 import random

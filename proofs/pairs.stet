@@ -1,4 +1,5 @@
-// What the private helpers claim, and the lemmas that lead from there to the package's own claims.
+// What the private helpers of `compare` and `compare_to_date` claim, and the lemmas that lead from
+// there to those two functions' own claims.
 
 part of lookback
 
@@ -69,40 +70,6 @@ spec fn is_paired<Item, Series: Key, Period: Key + Ordered>(
     and follows_policy(pair.counterpart, candidates, policy)
     and is_from_groups(pair.counterpart, groups, pair.series)
     and has_groups_before_gap(pair.counterpart, groups, pair.series, candidates, policy)
-}
-
-internal spec fn is_choice_of<Period: Ordered>(
-  choice: Choice<Period>,
-  candidates: [Period],
-  policy: Policy,
-) -> Bool {
-  match choice {
-    :chosen(periods) => periods.size > 0 and are_all_chosen(periods, candidates, policy)
-    :no_period => candidates.size == 0
-    :ambiguous(periods) => are_all_reported(periods, candidates, policy)
-  }
-}
-
-// `earlier` is the candidates in order, without repeats.
-proof fn ends_are_chosen<Period: Ordered>(earlier: [Period], candidates: [Period], policy: Policy) {
-  require every period in earlier { candidates.has(period) }
-  require every period in candidates { earlier.has(period) }
-  require every j in 0..earlier.size {
-    every i in 0..j { earlier[i] < earlier[j] }
-  }
-
-  claim has_several(candidates) == (earlier.size > 1)
-  claim if earlier.size == 1 or policy.several_periods == :together {
-    are_all_chosen(earlier, candidates, policy)
-  }
-
-  claim if earlier.size > 1 and policy.several_periods == :earliest {
-    are_all_chosen(earlier[..1], candidates, policy)
-  }
-
-  claim if earlier.size > 1 and policy.several_periods == :latest {
-    are_all_chosen(earlier[earlier.size - 1..], candidates, policy)
-  }
 }
 
 // Leaving out what's beyond the cutoff takes nothing from a counterpart, since it's earlier.

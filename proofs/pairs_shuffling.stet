@@ -1,5 +1,5 @@
-// Lemmas for the laws about shuffling. Each says that what the package claims of two results leaves
-// them no room to differ.
+// Lemmas for the laws that shuffling changes no pairing. Each says that what the package claims of
+// two results leaves them no room to differ.
 
 part of proved
 
