@@ -103,7 +103,9 @@ fn keep_highest<Item: Copy, Figure: Key + Copy + Owned>(
     }
   }
 
-  Newest { kept: kept.map((_, item) => copy item), rivals }
+  versions = kept.map((_, item) => copy item)
+  prove every i in 0..versions.size { figure_of(versions[i]) == kept.keys()[i] }
+  Newest { kept: versions, rivals }
 }
 
 fn highest_revisions<Item, Figure: Key + Copy + Owned>(

@@ -68,7 +68,11 @@ internal fn plan_span_to_date<Period: Key + Ordered + Shown + Copy + Owned>(
   }
 
   checked = cutoff.check(length_of)
-  plan = plan_span(span.filter(period => period <= cutoff.period), step_back, policy)
+  periods = span.filter(period => period <= cutoff.period)
+
+  // A caller's step may be safe only for its span's periods, as in test/large_span.stet.
+  prove every period in periods { span.has(period) }
+  plan = plan_span(periods, step_back, policy)
   PlanToDate { plan, checked }
 }
 
@@ -88,6 +92,8 @@ fn choose_for_each<Period: Key + Ordered + Shown + Copy + Owned>(
     invariant are_comparisons_of(comparisons, periods[..at], step_back, policy)
     invariant every done in periods[..at] { not is_step_refused(done, step_back(done), policy) }
 
+    // A caller's step may be safe only for its span's periods.
+    prove span.has(period)
     choice = choose_periods(period, step_back(period), policy)
     comparisons[period] = Frozen.of(Comparison { period, choice })
   }
