@@ -1,7 +1,8 @@
 # lookback
-A Stet package that pairs each item with its counterpart from an earlier period. Looking twelve rows back gives last year's figure only if no month is missing. This finds the counterpart by series and period instead, says so when there's none, and compares a period that's only partly over with the same portion of the earlier one. It also [totals a span of periods](#totals-for-a-span), such as a year to date, overall and like for like, and can [use just the newest correction](#corrections) of each figure.
+This Stet package pairs each item with its counterpart from an earlier period. Looking twelve rows back gives last year's figure only if no month is missing. The package finds the counterpart by series and period instead, and says so when there's none. It can also compare a period that's only partly over, total a span such as a year to date, and use just the newest correction of each figure.
 
-Add it with `stet add DIR reports/lookback`, where DIR is this folder. Then this is a whole program:
+## A first comparison
+Add the package with `stet add DIR reports/lookback`, where DIR is this folder. Put this program in src/main.stet, and `stet run` prints the lines below it.
 
 ```stet
 import reports/lookback { Policy }
@@ -38,274 +39,171 @@ fn main() {
 2026-02: nothing to compare with
 ```
 
-[demo/main.stet](demo/main.stet) goes on to daily sales, a month so far and a 53rd week.
+`compare(items, key_of, step_back, policy)` returns a pair for each series and period that has items, sorted by series and then by period. A pair's `counterpart` is one of these:
 
-## Pairs
-`compare(items, key_of, step_back, policy)` returns a pair for each series and period that has items, sorted by series and then by period. Items can be of any type that can be copied. Series and periods can be whole numbers, Texts, dates, tuples or your own ordered records. If a series is a variant, use its `name`, and if you have only one, use 0.
-
-A period's `<` has to mean "earlier", or `compare_to_date` leaves out the wrong items. So in a tuple or a record, put the year first.
-
-`key_of` has to be pure, and so do `elapsed_at` and `length_of` below: the compiler refuses one that changes a variable or reads the clock. If a row's key depends on the rows before it, store it in the item first.
-
-| A pair's `counterpart` | Means |
+| Counterpart | Meaning |
 |-|-|
-| `:found(parts)` | One part for each earlier period, with its `period` and its `items` |
-| `:missing(:no_period)` | The calendar has no such period |
-| `:missing(:no_items(period))` | The series has nothing in that period |
-| `:missing(:nothing_by_cutoff(period))` | All that it has there lies beyond the matching cutoff |
-| `:ambiguous(periods)` | The calendar gave several, and the policy is to report that |
+| `:found(parts)` | There's a part for each earlier period, with its items. |
+| `:missing(:no_period)` | The calendar has no such period. |
+| `:missing(:no_items(period))` | The series has nothing in that period. |
+| `:missing(:nothing_by_cutoff(period))` | All that it has there lies beyond the matching cutoff. |
+| `:ambiguous(periods)` | The calendar gave several, and the policy is to report that. |
 
-A period counts as present if it has any item. The package can't tell that a month of daily sales lacks some of its days.
+`key_of` gives an item's series and period, which can be whole numbers, Texts, dates, tuples or your own records. If you have only one series, use 0.
 
-Don't add up pairs to get a total, since a series with no current item gets no pair. Total a span instead.
-
-## Calendars and policies
-`step_back` takes a period and returns a list of the earlier ones that correspond to it: usually one, but maybe none or several. Write your own for a fiscal calendar, or pass one from `calendars`:
+`step_back` lists the earlier periods that correspond to a period. Write your own for a fiscal calendar, or pass one from `calendars`:
 
 | Period | Steps |
 |-|-|
 | `time.YearMonth` | `previous_month`, `same_month_last_year` |
-| `time.Date` | `same_date_last_year`, in which February 29 has no counterpart |
-| `calendars.Week` (ISO 8601) | `same_week_last_year`, `same_week_with_extra` (week 52 gets last year's 52 and 53), `fifty_two_weeks_earlier` |
-
-A call asks the step at most once about a period, and its answer holds for the whole call. So a step may be slow, or use a port.
+| `time.Date` | `same_date_last_year` |
+| `calendars.Week` (ISO 8601) | `same_week_last_year`, `same_week_with_extra`, `fifty_two_weeks_earlier` |
 
 The policy has no defaults. With `:refuse`, the whole call fails with a `Refusal` that names the period.
 
-| Field | Applies when | Choices |
+| Field | When it applies | Choices |
 |-|-|-|
-| `no_period` | The step gives no period | `:report`, `:refuse` |
-| `several_periods` | It gives several | `:report`, `:refuse`, `:earliest`, `:latest`, `:together` |
-| `several_items` | A series has several items in one period | `:refuse` for totals, `:together` for single sales |
-
-If a period that the policy chose has no items, the counterpart is missing, even if another candidate has some.
+| `no_period` | The step gives no period. | `:report`, `:refuse` |
+| `several_periods` | The step gives several. | `:report`, `:refuse`, `:earliest`, `:latest`, `:together` |
+| `several_items` | A series has several items in one period. | `:refuse` for totals, `:together` for single sales |
 
 ## An unfinished period
-`compare_to_date` compares things as they stood at a cutoff. It takes three more arguments, which count time from a period's start in any whole unit:
+`compare_to_date` compares things as they stood at a cutoff, and items beyond it get no pair. [demo/main.stet](demo/main.stet) shows it. It takes three more arguments, which count time from a period's start in any whole unit:
 
-- `Cutoff { period, elapsed, portion }` says how far the data goes. The portion has no default. With `:same_time`, 14 days of February match 14 of January. With `:same_share`, they match half of January, rounded down to 15.
-- `elapsed_at` gives how much of its period has passed when an item is complete: 10 for the sales of March 10, and 31 for March's total. An item that straddles a cutoff is left out, and never split.
+- `Cutoff { period, elapsed, portion }` says how far the data goes. With `:same_time`, 14 days of February match 14 of January. With `:same_share`, they match half of January, rounded down to 15.
+- `elapsed_at` gives how much of its period has passed when an item is complete, which is 10 for the sales of March 10, and 31 for March's total. An item that straddles a cutoff is left out.
 - `length_of` gives a period's length, as `calendars.days_in_month` does.
 
-Items beyond the cutoff get no pair. If the whole period has elapsed, it's compared with the whole of the earlier one, even a longer one. A pair or a part that was cut says where in its `cutoff` field. Several earlier periods are each cut by themselves, so with `:together`, three days of week 52 can be compared with three of week 52 and three of week 53.
-
-**With years as periods, a year to date is a day out after a February 29,** since `:same_time` counts units and not dates. To match by date, have the cutoff, `elapsed_at` and `length_of` all count every year as if it had that day.
+A period that has all elapsed is compared with the whole of the earlier one, even a longer one.
 
 ## Totals for a span
-`compare_span` takes what `compare` does, and `compare_span_to_date` takes what `compare_to_date` does. Each then takes three more arguments, of which the two functions have to be pure:
+`compare_span` and `compare_span_to_date` total several periods, as [demo/year_to_date.stet](demo/year_to_date.stet) shows. They take three more arguments than pairs do. `span` lists the periods to report, `amount_of` gives an item's amount, and `is_incomplete` gives your word on whether a series lacks some of its data for a period.
 
-- `span` is the periods to report, in any order. One named twice counts once, and those after the cutoff's period are ignored.
-- `amount_of` gives an item's amount, which can be any Int.
-- `is_incomplete` takes a series and a period, and gives your word on whether some of that data is lacking.
+The report has a line for each period of the span and each series that has an item on either side. Each line has a kind:
 
-Here is a year to date, in which Mill closed last June, and Dock opened last March 8:
-
-```stet
-import reports/lookback { Cutoff, Policy, Sums }
-import time { Date, YearMonth }
-import reports/lookback/calendars
-
-data Sale { store: Text, day: Date, amount: Int }
-
-// A store takes 100 a day in 2026, and 110 in 2027.
-fn daily(store: Str, first: Date, last: Date) -> List<Sale> {
-  first.through(last)
-    .map(day => Sale { store, day, amount: if day.year == 2026 { 100 } else { 110 } })
-}
-
-fn figure(sum: Int?) -> Text { sum.map(n => n.with_commas()) else "missing" }
-
-fn show(title: Str, sums: Sums) {
-  Console.print("{title}: {figure(sums.current)} against {figure(sums.earlier)}")
-}
-
-fn main() {
-  start = Date { year: 2026, month: 1, day: 1 }
-  dock_opened = Date { year: 2026, month: 3, day: 8 }
-  today = Date { year: 2027, month: 3, day: 10 }
-  sales = daily("Quay", start, today)
-    + daily("Mill", start, Date { year: 2026, month: 6, day: 30 })
-    + daily("Dock", dock_opened, today)
-
-  report = lookback.compare_span_to_date(
-    sales,
-    sale => (sale.store, sale.day.year_month()),
-    calendars.same_month_last_year,
-    Policy { no_period: :report, several_periods: :report, several_items: :together },
-    Cutoff { period: today.year_month(), elapsed: today.day, portion: :same_time },
-    sale => sale.day.day,
-    calendars.days_in_month,
-    List.filled_by(12, i => YearMonth { year: today.year, month: i + 1 }),
-    sale => sale.amount,
-    (store, month) => store == "Dock" and month == dock_opened.year_month(),
-  )
-
-  show("Like for like", report.totals.like_for_like)
-  show("This year only", report.totals.current_only)
-  show("Last year only", report.totals.earlier_only)
-  show("Incomplete", report.totals.incomplete)
-  show("Overall", report.totals.all)
-}
-```
-```
-Like for like: 7,590 against 6,900
-This year only: 6,490 against missing
-Last year only: missing against 6,900
-Incomplete: 1,100 against 300
-Overall: 15,180 against 14,100
-```
-
-The report's `lines` has one for each period of the span and each series that has an item on either side by the cutoff, sorted by series and then by period. A line has its `current` sum, which may be none, and its `counterpart`. That's `:found(periods, sum)`, or is `:missing` or `:ambiguous` as a pair's would be.
-
-| A line's `kind` | Means |
+| Kind | Meaning |
 |-|-|
-| `:like_for_like` | It has current items, its counterpart is found, and you call none of those periods incomplete |
-| `:current_only` | It has no earlier items, as also where the step gives no period or the policy reports several |
-| `:earlier_only` | It has no current items, and its counterpart is found |
-| `:incomplete` | Any other. If only some of several periods taken together have items, the counterpart is missing, but those items count in this kind's earlier total |
+| `:like_for_like` | It has current items and a counterpart, and you call none of those periods incomplete. |
+| `:current_only` | It has no earlier items. |
+| `:earlier_only` | It has a counterpart, but no current items. |
+| `:incomplete` | It's none of those. |
 
-The report's `totals` has a `current` and an `earlier` sum for each kind, and for `all` together. `by_series` and `by_period` have the same for each series and each period that has a line, in order. A total of no items is none, and never zero.
-
-**A period that's neither in the span nor chosen is in no total.** So if you compare 2025's dates with the same dates last year, even `all` leaves out February 29, 2024. A period that's both in the span and chosen counts once on each side.
-
-The step is checked, and the policy applied, for each period of the span, with items or without, and for no other. Only the items in those periods and their chosen ones are checked. There are two more refusals:
-
-- `:chosen_twice` names the oldest period that two periods of the span chose, since it would count twice.
-- `:sum_too_large` means that a sum in the report wouldn't fit in an Int. Sums are exact, so one that's only too large along the way isn't refused.
+The report's `totals` has a `current` and an `earlier` sum for each kind, and for `all` together. `by_series` and `by_period` break those down. A total of no items is none, and never zero. A span is also refused if two of its periods choose the same earlier one, or if a reported sum wouldn't fit in an Int.
 
 ## Corrections
-If your feed keeps a figure's old versions, call `compare`, `compare_to_date`, `compare_span` or `compare_span_to_date` from `newest` instead. Each takes two more functions, which have to be pure:
+If your feed keeps a figure's old versions, make the same four calls from `newest` instead. Each takes two more functions. `reference_of` says which figure an item is, and `revision_of` gives its revision. Only the highest revision is kept, and the answer is what it would be without the others. [demo/corrections.stet](demo/corrections.stet) shows that for pairs.
 
-- `reference_of` says which figure an item is, such as a day or a receipt's number. It can be of any type that a series can.
-- `revision_of` gives its revision, which can be any Int.
-
-Items with the same series, period and reference are versions of one figure, unless you say that [references hold across the input](#a-correction-that-moves-a-figure). Only the version with the highest revision is kept. The answer is just what it would be if the others had never been in the input. So they aren't checked, and the cutoff and `several_items` apply to what's kept.
+Versions of one figure have the same series, period and reference. With `references: :across_input`, they need only the same reference, so a correction can move a sale. Here receipt 7 moves from January to February:
 
 ```stet
 import reports/lookback { Policy }
-import time { YearMonth }
 import reports/lookback/calendars
-import reports/lookback/newest
+import reports/lookback/newest { References }
+import time { YearMonth }
 
-data Total { store: Text, month: YearMonth, revision: Int, amount: Int }
-
-fn january(year: Int, revision: Int, amount: Int) -> Total {
-  Total { store: "Quay", month: YearMonth { year, month: 1 }, revision, amount }
-}
+data Sale { receipt: Int, revision: Int, month: YearMonth, amount: Int }
 
 fn main() {
-  pairs = newest.compare(
-    [january(2026, 1, 100), january(2026, 2, 105), january(2027, 2, 125), january(2027, 1, 120)],
-    total => (total.store, total.month),
-    calendars.same_month_last_year,
-    Policy { no_period: :report, several_periods: :report, several_items: :refuse },
-    _ => 0,  // A month has one total, so they all have the same reference.
-    total => total.revision,
-  )
+  january = YearMonth { year: 2027, month: 1 }
+  february = YearMonth { year: 2027, month: 2 }
+  sales = [
+    Sale { receipt: 7, revision: 1, month: january, amount: 110 },
+    Sale { receipt: 7, revision: 2, month: february, amount: 110 },
+  ]
 
-  for pair in pairs {
-    if pair.counterpart.items() is some(earlier) {
-      Console.print("{pair.period}: {pair.items[0].amount}, was {earlier[0].amount}")
-    }
+  for references in References.all {
+    report = newest.compare_span(
+      sales,
+      sale => (0, sale.month),
+      calendars.same_month_last_year,
+      Policy { no_period: :report, several_periods: :report, several_items: :together },
+      [january, february],
+      sale => sale.amount,
+      (_, _) => false,
+      sale => sale.receipt,
+      sale => sale.revision,
+      references,
+    )
+
+    if report.totals.all.current is some(sum) { Console.print("{references.name}: {sum}") }
   }
 }
 ```
 ```
-2027-01: 125, was 105
+within_period: 220
+across_input: 110
 ```
 
-### A correction that moves a figure
-A last argument, `references`, says which items are versions of one figure:
+Versions that share the highest revision are a repeat, which counts once, if they agree in all that the comparison uses. That's their series and period, their elapsed time if there's a cutoff, and their amount in a span or `==` in pairs. Otherwise they're a tie, and the call fails with a `newest.Tie`, unless none of them is in a period that it checks.
 
-| `references` | Versions of one figure have | Suits |
-|-|-|-|
-| `:within_period`, if you don't say | The same series, period and reference | A reference that recurs, such as a day's number |
-| `:across_input` | The same reference, whatever their series or period | One that doesn't, such as a receipt's number |
+## Warnings
+### Your types and functions
+- A period's `<` has to mean "earlier", or a cutoff leaves out the wrong items. So put the year first in a tuple or a record.
+- Your own record has to be ordered and printable to be a series, a period or a reference. Declare it with `data`, and add a line such as `Quarter is Ordered`.
+- A variant can't be a series, so use a copy of its name, as in `row => (copy row.store.name, row.month)`.
+- Every function but the step has to be pure. If a row's key depends on the rows before it, store the key in the item first. The step may be slow or use a port, since a call asks it at most once about a period.
 
-**Without `:across_input`, a sale that's moved to another period or series counts twice.** Say that receipt 7 is 110 on January 31, and at revision 2 is on February 1. A year to date has 220, unless you ask like this:
+### Gaps and uneven calendars
+- A period counts as present if it has any item. The package can't tell that a month lacks some of its days.
+- If a period that the policy chose has no items, the counterpart is missing, even if another candidate has some.
+- Several earlier periods are each cut by themselves. So with `:together`, three days of week 52 can be compared with three of week 52 and three of week 53.
+- With years as periods, a year to date is a day out after a February 29, since `:same_time` counts units and not dates. To match by date, have the cutoff, `elapsed_at` and `length_of` all count every year as if it had that day.
 
-```stet
-report = newest.compare_span(
-  sales,
-  sale => (sale.store, sale.day.year_month()),
-  calendars.same_month_last_year,
-  policy,
-  months,
-  sale => sale.amount,
-  (_, _) => false,
-  sale => sale.receipt,
-  sale => sale.revision,
-  references: :across_input,
-)
-```
+### Totals
+- Don't add up pairs to get a total, since a series with no current item gets no pair. Total a span instead.
+- A period that's neither in the span nor chosen is in no total. If you compare 2025's dates with the same dates last year, even `all` leaves out February 29, 2024.
+- Under `same_week_last_year`, even `all` leaves out last year's week 53. To count it with week 52, use `same_week_with_extra` and `:together`.
 
-It then has 110, in February. The newest version counts where it now lies, and if that's beyond the cutoff or outside the report, no older one stands in for it. If each store numbers its own receipts, two stores' sales would pass for one, so use a reference that no other sale has.
+### Corrections
+- Without `:across_input`, a sale that's moved to another period or series counts twice.
+- With it, use a reference that no other sale has. If each store numbers its own receipts, two stores' sales would pass for one.
+- If the newest version lies beyond the cutoff or outside the report, no older one stands in for it.
+- Pairs take your equality at its word. A line number that differs, or a NaN, makes a tie there. If your rows are equal whenever their receipt numbers are, you get the first copy, even if another has a different amount.
 
-### Repeats and ties
-Versions that share a figure's highest revision are a repeat, which counts once, exactly when:
-
-- they have the same series and period;
-- with a cutoff, they have the same elapsed time;
-- in a span, they have the same amount, whatever else they hold. In pairs, which hand your items back, they have to be equal by `==`.
-
-Otherwise they're a tie. If any of them lies in a period that's checked, the call fails with a `newest.Tie`, even beyond a cutoff and whatever the policy. It names the first series, period and reference among the tied versions in those periods. A tie is ignored if none does. The periods that aren't checked are those after the cutoff's, and in a span, those that are neither in it nor chosen.
-
-**Pairs take your equality at its word.** So a line number that differs, or a NaN, makes a tie there. And if your rows are equal whenever their receipt numbers are, you get the first copy, even if another has a different amount.
+[NOTES.md](NOTES.md) has the finer rules, such as which periods are checked and which refusal comes first.
 
 ## What's proved
-In both `compare` and `compare_to_date`:
+These hold for pairs:
 
 - Each item up to the cutoff is in exactly one pair, and no later item is in any.
-- A counterpart that's found is from the same series, and from just the earlier periods that the step and the policy name. For a finished period, it has all of their items.
-- A counterpart is missing exactly when the step gives no period, or a chosen one has no items to compare with. Nothing stands in for it. The period that's named is the oldest with no items, or else the oldest with none by the cutoff.
-- For an unfinished period, it has all of the earlier items up to the matching cutoff, and none beyond.
-- `Counterpart.items` gives none for a counterpart that's missing or ambiguous, and otherwise all of its items.
-- A call is refused only for what the policy refuses, a step that doesn't go back, or an elapsed time outside its period, and always for those. But items in periods after the cutoff's aren't checked, and one that's later in the cutoff's own period has only its time checked.
-- A refusal's reason is true of the series and the period that it names.
-- Shuffling the input doesn't change whether the call is refused. Nor does it change a pairing, a cutoff, the reason for a gap or a list of ambiguous periods. Within a period, items keep their input order.
+- A counterpart has all of the same series' items in just the periods that the step and the policy name. For an unfinished period, it has all those up to the matching cutoff, and none beyond.
+- A counterpart is missing exactly when the step gives no period, or a chosen one has no items to compare with. Its `items()` is then none, and never an empty list.
+- A call is refused exactly when the policy says so, a step doesn't go back, or a time that's checked is outside its period. The reason that it gives is true.
+- Shuffling the input changes no pairing, nor whether the call is refused.
 
-In both `compare_span` and `compare_span_to_date`:
+These hold for spans:
 
-- Each item in the span, and each in a chosen earlier period, counts exactly once on its side, under one kind. One that's beyond its cutoff, or in any other period, counts nowhere. That the totals put it under its own line's kind is only tested.
-- The lines, their order, their kinds and their counterparts are just those described above.
-- Each sum is exact, and is none exactly when it has no items. The four kinds add up to `all`, for the whole span and for each series and period.
-- A like-for-like line has its own series' items in its period and in every chosen one. No like-for-like total has just one side.
-- A call is refused only for the same reasons as with pairs, a period chosen twice or a sum that's too large, and always for those. Only the span's steps are checked, and only the items in its periods and their chosen ones.
+- Each item in the span or in a chosen period counts exactly once on its side, unless it's beyond its cutoff. No other item counts.
+- The lines and their kinds are as described above. Each sum is exact, the four kinds add up to `all`, and no like-for-like total has just one side.
+- A call is refused exactly for the same reasons as pairs, a period chosen twice or a sum that's too large.
 - Shuffling the items or the span changes nothing in the report, nor whether the call is refused.
 
-In all four comparisons of `newest`, whether or not references hold across the input:
+These hold for `newest`, with either kind of reference:
 
-- Each figure is kept just once, in a version with its highest revision.
-- An answer is exactly the one that the plain comparison gives for what's kept. So a dropped version is in no pair, line or total, and a figure counts at most once on a side, where its newest version lies.
+- Each figure is kept just once, in a version with its highest revision, and an answer is the plain comparison's for what's kept.
 - A call is refused exactly when there's a tie in a period that's checked, or the plain comparison would refuse what's kept.
 
-In `calendars`, for the years 0 to 9999:
+In `calendars`, each step gives just the month, date or weeks that its name says, for the years 0 to 9999. Weeks follow ISO 8601, and no step makes one week the counterpart of two.
 
-- Each step gives just the month, date or weeks that its name says. It gives none only where the calendar has run out, for February 29 in `same_date_last_year`, and for week 53 in the two `same_week` steps.
-- `days_in_month` is the number of dates in the month.
-- Every `Week` is one that ISO 8601 has, and weeks sort by time. A date is within the week that `Week.containing` gives, and `fifty_two_weeks_earlier` goes back exactly 364 days.
-- No step makes one week the counterpart of two.
+Nothing in the package panics, so a program that says `must not panic` can use it. Your own functions still can, and a call can run out of memory.
 
-Nothing in the package panics, so a program that says `must not panic` can use it. slow/importer.sh tries that in a project of its own, and has to be run by hand.
+The comparisons' answers are proved for items, series, periods and references made of Ints, on any calendar. Other types run the same code. The proofs take a step to depend on its period alone, and nothing can tell that it names the wrong earlier period.
 
-### Where the proofs stop
-The comparisons take your own types, but their answers are proved for one case: items, series, periods and references made of Ints, on any calendar (proved.stet, span/proved.stet and newest/proved.stet). Other types run the same code.
+## What's only tested
+The tests compare every answer and refusal with a slow model, on made-up calendars. These things are tested, but not proved:
 
-The rules for pairs are also proved for demo/main.stet's two calls, apart from shuffling and `Counterpart.items`. For demo/year_to_date.stet, the lines, the sums and when it's refused are proved.
+- An item goes into the total for its own line's kind.
+- The right refusal is given when several are due, however the input is ordered.
+- A refused span or a refused call of `newest` gives the right reason, and names the right series and period.
+- In `newest`, kept items stay in their input order, and shuffling the versions changes no pairing or report.
+- Items may have an equality of their own, or hold a NaN.
+- A call asks the step at most once about a period, and only if it needs to. So a step that keeps a count or uses a port works.
+- Refusals, ties and weeks print as they should.
 
-Your own functions are taken at their word. A call checks that the steps it uses go back and that the times it uses are within their periods, but nothing can tell that a step names the wrong earlier period. The proofs also take `step_back` to depend on its period alone, so a step that keeps a count or uses a port is only tested. One of your functions can still panic, and a call can run out of memory.
+## Time and memory
+A call with a million items takes 1 to 5 seconds and up to 1 GB, since its result holds copies of them. Each pair has its own copy of its counterpart, so comparing 20,000 periods with one base period of 20,000 Ints takes 3 GB. Each ambiguous line has its own copy of the list of periods too.
 
-### What's only tested
-- That an item goes into the total for its own line's kind, such as `like_for_like`.
-- Which refusal is given when several are due, and that shuffling doesn't change it.
-- Which refusal a span is given even when only one is due, and the series and period that it names.
-- In `newest`: which refusal or tie is given and what it names, that kept items stay in their input order, and that shuffling the versions changes no span's answer and no pairing.
-- Items that have an equality of their own, or hold a NaN. A span can't ask whether they're equal, since its items needn't allow `==`.
-- That a call asks the step at most once about a period, and only about the periods that it needs.
-- The wording of the eight refusals and of a tie, and how a week prints.
+## Working on the package
+Pairs are in lookback.stet and to_date.stet, spans in span.stet and span/, and what they share in common/. Corrections are in newest.stet and newest/. The files named rules.stet define the claims' terms, those named proved.stet state the laws, and proofs/ has the lemmas. The slow models are in tests/drawn/.
 
-The tests also compare every answer and refusal with a slow model, on made-up calendars that have wrong steps, stray times and periods of length 0. And they run 1.4 million items through the package. That takes about 5 seconds and 1 GB, since a result holds copies of its items. Each pair has its own copy of its counterpart, so comparing 20,000 periods with one base period of 20,000 Ints takes 3 GB.
-
-A span of a million items takes 2 to 5 seconds and 0.7 GB. That's tested with many series, with many periods, with many of both, and with 500,000 periods taken together. Each ambiguous line has its own copy of the list of periods.
-
-With the newest alone, the time to find the newest is added to that of the plain comparison. A span of a million periods then takes about 5 seconds and 0.9 GB. The tests use a span of one period, and take about 2 seconds and 0.5 GB at most: with a million versions of one figure, tied or not, with no corrections, and with every figure corrected, moved or sent twice.
+Run `stet prove --thorough` and `stet test --thorough --scripts` after a change. Run slow/importer.sh by hand, to try the package from a project that says `must not panic`.

@@ -1,5 +1,4 @@
-// Monthly totals, of which last year's and this year's were both corrected. README.md shows this
-// program.
+// Monthly totals, of which last year's and this year's were both corrected.
 
 import lookback { Policy }
 import time { YearMonth }

@@ -1,4 +1,5 @@
-// A chain's year to date, overall and like for like. README.md shows this program.
+// A chain's year to date, overall and like for like. Mill closed last June, and Dock opened last
+// March 8.
 
 import lookback { Cutoff, Policy, Sums }
 import time { Date, YearMonth }
