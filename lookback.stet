@@ -173,7 +173,7 @@ pub fn compare<Item: Copy, Series: Key + Ordered + Shown + Copy + Owned, Period:
   claim fails == is_refused(items, key_of, step_back, policy)
   claim if fails refusal { is_true_reason(refusal, items, key_of, step_back, policy) }
 
-  groups = items.group_by(key_of)
+  groups = group_items(items, key_of)
   prove are_groups_of(groups, items, key_of)
 
   // Going through the groups in order also keeps a refusal from depending on the input's order.

@@ -24,7 +24,7 @@ fn sorted_groups<T: Copy, K: Key + Ordered + Copy + Owned>(
     identical(group.1, items.filter(item => key_of(item) == group.0))
   }
 
-  groups = in_key_order(items.group_by(key_of))
+  groups = in_key_order(group_items(items, key_of))
   prove every group in groups {
     any item in items { group.0 == key_of(item) }
   } by {
@@ -36,7 +36,17 @@ fn sorted_groups<T: Copy, K: Key + Ordered + Copy + Owned>(
   groups
 }
 
-// The sort behind `sorted_groups`, for a caller that keeps its groups' map to look keys up in.
+// This and `in_key_order` are the two halves of `sorted_groups`, for a caller that also looks
+// groups up by their keys.
+fn group_items<T: Copy, K: Key + Copy + Owned>(items: [T], key_of: fn(T) -> K) -> Map<K, List<T>> {
+  claim every item in items { result.has(key_of(item)) }
+  claim every key, group in result {
+    group.size > 0 and identical(group, items.filter(item => key_of(item) == key))
+  }
+
+  items.group_by(key_of)
+}
+
 fn in_key_order<K: Key + Ordered + Copy, V>(take groups: Map<K, V>) -> List<(K, V)> {
   claim every j in 0..result.size {
     every i in 0..j { result[i].0 < result[j].0 }

@@ -21,6 +21,10 @@ fn keep_newest<Item: Copy, K: Key + Copy + Owned, Reference: Key + Copy + Owned>
 ) -> Newest<Item> {
   spec feed = feed_of(items, key_of, reference_of, revision_of, references)
   claim feed.is_reduced_to(feed_of(result.kept, key_of, reference_of, revision_of, references))
+
+  // A caller's step may be safe only for the periods of its own items.
+  claim every one in result.kept { is_among(one, items) }
+
   claim every version in feed.versions {
     if feed.is_newest(version) {
       is_among(version.item, result.kept)
