@@ -177,7 +177,7 @@ pub fn compare<Item: Copy, Series: Key + Ordered + Shown + Copy + Owned, Period:
   prove are_groups_of(groups, items, key_of)
 
   // Going through the groups in order also keeps a refusal from depending on the input's order.
-  in_order = in_key_order(groups)
+  in_order = sorted_copy(groups)
   prove every keyed in in_order {
     any item in items { key_of(item) == keyed.0 }
   } by {
@@ -218,6 +218,9 @@ pub fn compare<Item: Copy, Series: Key + Ordered + Shown + Copy + Owned, Period:
     choice =
       choices.get_or_insert_by(period, () => choose_periods(period, step_back(period), policy))
     counterpart = find_counterpart(groups, series, choice)
+
+    // Without this step, the search is near its limit for some callers' steps.
+    prove follows_policy(counterpart, step_back(period), policy)
     pairs.push(Pair { series, period, items: group, counterpart })
   }
 

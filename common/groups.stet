@@ -24,7 +24,7 @@ fn sorted_groups<T: Copy, K: Key + Ordered + Copy + Owned>(
     identical(group.1, items.filter(item => key_of(item) == group.0))
   }
 
-  groups = in_key_order(group_items(items, key_of))
+  groups = in_key_order(group_items(items, key_of).into_list())
   prove every group in groups {
     any item in items { group.0 == key_of(item) }
   } by {
@@ -36,8 +36,8 @@ fn sorted_groups<T: Copy, K: Key + Ordered + Copy + Owned>(
   groups
 }
 
-// This and `in_key_order` are the two halves of `sorted_groups`, for a caller that also looks
-// groups up by their keys.
+// A caller that also looks groups up by their keys keeps this map, and gets the list that
+// `sorted_groups` would give from `sorted_copy`.
 fn group_items<T: Copy, K: Key + Copy + Owned>(items: [T], key_of: fn(T) -> K) -> Map<K, List<T>> {
   claim every item in items { result.has(key_of(item)) }
   claim every key, group in result {
@@ -47,7 +47,7 @@ fn group_items<T: Copy, K: Key + Copy + Owned>(items: [T], key_of: fn(T) -> K) -
   items.group_by(key_of)
 }
 
-fn in_key_order<K: Key + Ordered + Copy, V>(take groups: Map<K, V>) -> List<(K, V)> {
+fn sorted_copy<K: Key + Ordered + Copy, V: Copy>(groups: Map<K, V>) -> List<(K, V)> {
   claim every j in 0..result.size {
     every i in 0..j { result[i].0 < result[j].0 }
   }
@@ -57,7 +57,11 @@ fn in_key_order<K: Key + Ordered + Copy, V>(take groups: Map<K, V>) -> List<(K, 
     any group in result { group.0 == key }
   }
 
-  var sorted = groups.into_list()
+  in_key_order(groups.map((key, group) => (copy key, copy group)))
+}
+
+fn in_key_order<K: Ordered + Copy, V>(take groups: List<(K, V)>) -> List<(K, V)> {
+  var sorted = groups
   sorted.sort_by(group => group.0)
   sorted
 }
