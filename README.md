@@ -49,7 +49,7 @@ fn main() {
 | `:missing(:nothing_by_cutoff(period))` | All that it has there lies beyond the matching cutoff. |
 | `:ambiguous(periods)` | The calendar gave several, and the policy is to report that. |
 
-`key_of` gives an item's series and period, which can be whole numbers, Texts, dates, tuples or your own records. If you have only one series, use 0.
+Items can be of any type that can be copied. `key_of` gives an item's series and period, which can be whole numbers, Texts, dates, tuples or your own records. If you have only one series, use 0.
 
 `step_back` lists the earlier periods that correspond to a period. Write your own for a fiscal calendar, or pass one from `calendars`:
 
@@ -91,7 +91,7 @@ The report has a line for each period of the span and each series that has an it
 The report's `totals` has a `current` and an `earlier` sum for each kind, and for `all` together. `by_series` and `by_period` break those down. A total of no items is none, and never zero. A span is also refused if two of its periods choose the same earlier one, or if a reported sum wouldn't fit in an Int.
 
 ## Corrections
-If your feed keeps a figure's old versions, make the same four calls from `newest` instead. Each takes two more functions. `reference_of` says which figure an item is, and `revision_of` gives its revision. Only the highest revision is kept, and the answer is what it would be without the others. [demo/corrections.stet](demo/corrections.stet) shows that for pairs.
+If your feed keeps a figure's old versions, make the same four calls from `newest` instead. Each takes two more functions. `reference_of` says which figure an item is, such as a day or a receipt's number, and `revision_of` gives its revision, which can be any Int. Only the highest revision is kept, and the answer is what it would be without the others. [demo/corrections.stet](demo/corrections.stet) shows that for pairs.
 
 Versions of one figure have the same series, period and reference. With `references: :across_input`, they need only the same reference, so a correction can move a sale. Here receipt 7 moves from January to February:
 
@@ -201,7 +201,7 @@ The tests compare every answer and refusal with a slow model, on made-up calenda
 - Refusals, ties and weeks print as they should.
 
 ## Time and memory
-A call with a million items takes 1 to 5 seconds and up to 1 GB, since its result holds copies of them. Each pair has its own copy of its counterpart, so comparing 20,000 periods with one base period of 20,000 Ints takes 3 GB. Each ambiguous line has its own copy of the list of periods too.
+A call with a million items takes up to about 5 seconds and 1 GB, since its result holds copies of them. Each pair has its own copy of its counterpart, so comparing 20,000 periods with one base period of 20,000 Ints takes 3 GB. Each ambiguous line has its own copy of the list of periods too.
 
 ## Working on the package
 Pairs are in lookback.stet and to_date.stet, spans in span.stet and span/, and what they share in common/. Corrections are in newest.stet and newest/. The files named rules.stet define the claims' terms, those named proved.stet state the laws, and proofs/ has the lemmas. The slow models are in tests/drawn/.
